@@ -1,0 +1,4 @@
+# pairnet
+
+Chooses which satellite radar dates to compare as new images arrive, and reports how the ground has
+moved. SPEC.md describes it.

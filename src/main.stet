@@ -1,0 +1,100 @@
+// The pairnet command, which reads its arguments and files, and prints the report.
+import cli
+import io
+import json
+import system
+import time { Date }
+import ./input
+import ./network { Network }
+import ./storage
+
+// Chooses which radar dates to compare next, and reports how the ground has moved.
+type Command =
+  | init(network: cli.File)             // start a new network file
+  | run(network: cli.File, RunOptions)  // record what's new, and order the next pairs
+  | show(network: cli.File)             // print the report, and change nothing
+
+data RunOptions {
+  dates: cli.File?,  // new image dates, one on each line
+}
+
+Command is cli.Cli
+
+// Each case holds the message for the user.
+type Failure = bad_input(Text) | storage_failed(Text) | output_lost(Text)
+
+fn main() -> u8 {
+  command = cli.read<Command>("pairnet") catch e { return cli.report(e) }
+  perform(command) catch failure {
+    return match failure {
+      :storage_failed(message) => report_error(1, message)
+      :bad_input(message) => report_error(2, message)
+      :output_lost(message) => report_error(3, message)
+    }
+  }
+
+  0
+}
+
+fn report_error(exit_code: u8, message: Str) -> u8 {
+  io.report(exit_code, "pairnet: {system.unquoted_line(message)}")
+}
+
+fn perform(command: Command) {
+  match command {
+    :init(file) => storage.create(file.path()) catch e { fail storage_failure(e) }
+    :run(file, options) => run(file, options)
+    :show(file) => show(file)
+  }
+}
+
+fn run(file: cli.File, options: RunOptions) {
+  dates = if options.dates is some(named) { read_dates(named) } else { List<Date>() }
+  output = storage.update(file.path(), (edit network) => {
+    for date in dates { network.add_date(date) }
+    describe(network)
+  }) catch e {
+    match e {
+      io.Error(error) => fail storage_failure(error)
+      json.Error(error) => fail damaged(file, error)
+    }
+  }
+
+  print(output)
+}
+
+fn show(file: cli.File) {
+  network = storage.load(file.path()) catch e {
+    match e {
+      io.Error(error) => fail storage_failure(error)
+      json.Error(error) => fail damaged(file, error)
+    }
+  }
+
+  print(describe(network))
+}
+
+fn describe(network: Network) -> Text { "{network.dates.size.with_noun("date", "dates")}\n" }
+
+fn print(output: Str) {
+  io.write_stdout(output) catch e { fail Failure.output_lost("the report is incomplete: {e}") }
+}
+
+fn read_dates(file: cli.File) -> List<Date> {
+  text = read_input(file)
+  input.parse_dates(text) catch e { fail bad_line(file, e) }
+}
+
+fn read_input(file: cli.File) -> Text {
+  io.read_text(file.path()) catch e { fail Failure.bad_input("{e.unquoted()}") }
+}
+
+fn bad_line(file: cli.File, error: input.BadLine) -> Failure {
+  :bad_input("{file.text()}: line {error.line}: {error.problem}")
+}
+
+fn storage_failure(error: io.Error) -> Failure { :storage_failed("{error.unquoted()}") }
+
+fn damaged(file: cli.File, error: json.Error) -> Failure {
+  :storage_failed("{file.text()} isn't a network file, or is damaged: {error}")
+}

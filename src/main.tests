@@ -1,0 +1,52 @@
+// These tests run the real main on a simulated machine.
+import server/scenarios { CommandResult, read_file, run_command, write_file }
+
+const spring = "2026-04-01\n2026-04-13\n2026-04-25\n2026-05-07\n"
+
+// Runs a test's commands on a machine that has an empty network in the file `net`.
+fn with_network(scene: fn()) {
+  scenarios.run(main, autostart: false, files: [("spring", spring)], () => {
+    expect run_command("init net") == CommandResult {}
+    scene()
+  })
+}
+
+fn refusal(exit_code: u8, message: Str) -> CommandResult {
+  CommandResult { exit_code, stderr: "pairnet: {message}\n" }
+}
+
+test "dates are remembered, and one that's given twice counts once" with scenarios {
+  with_network(() => {
+    write_file("more", "2026-05-07\n2026-03-20\n")
+    expect run_command("run net --dates spring").stdout.starts_with("4 dates")
+    expect run_command("run net --dates more").stdout.starts_with("5 dates")
+    expect run_command("show net").stdout.starts_with("5 dates")
+  })
+}
+
+test "a network is never replaced, or started by a mistyped name" with scenarios {
+  with_network(() => {
+    expect run_command("init net") == refusal(1, "net: it already exists")
+    expect run_command("run nett") == refusal(1, "nett: no such file or folder")
+    expect run_command("show nett") == refusal(1, "nett: no such file or folder")
+  })
+}
+
+test "a damaged network file is left as it is" with scenarios {
+  with_network(() => {
+    write_file("net", `{"dates":[`)
+    outcome = run_command("run net --dates spring")
+    expect outcome.exit_code == 1 and outcome.stderr.contains("is damaged")
+    expect read_file("net") == `{"dates":[`
+  })
+}
+
+test "a bad date is refused, along with the rest of its file" with scenarios {
+  with_network(() => {
+    write_file("bad", "2026-04-01\n1 May\n")
+    expect run_command("run net --dates bad")
+      == refusal(2, "bad: line 2: expected a date such as 2026-03-14")
+    expect run_command("run net --dates absent") == refusal(2, "absent: no such file or folder")
+    expect run_command("show net").stdout.starts_with("0 dates")
+  })
+}
