@@ -1,20 +1,82 @@
 // Reads the files that a run is given.
+import csv
 import time { Date }
+import ./pair { Comparison, Fraction, Millimeters, Movement, Pair, Quality }
 
 pub data BadLine { line: Int, problem: Text }
+
+pub data ResultLine { line: Int, pair: Pair, comparison: Comparison }
+
+const result_columns: List<Text> = ["first", "second", "quality", "movement_mm"]
 
 // Reads one date from each line that isn't blank.
 pub fn parse_dates(text: Str) -> List<Date> {
   var dates = List<Date>()
   for index, line in text.trim_prefix("\u{feff}").lines() {
-    if line.is_blank() { continue }
-    date = Date.parse(line.trim())
-      else fail BadLine { line: index + 1, problem: "expected a date such as 2026-03-14" }
-    dates.push(date)
+    if not line.is_blank() { dates.push(parse_date(line.trim(), index + 1)) }
   }
 
   dates
 }
 
-expect "{parse_dates("\u{feff}2026-01-13\r\n\n 2026-01-01 ")}" == "[2026-01-13, 2026-01-01]"
-expect parse_dates("2026-01-01\n2026-02-30") fails BadLine { line: 2, .. }
+// Reads CSV that has a header. Other columns than `result_columns` are ignored.
+pub fn parse_results(text: Str) -> List<ResultLine> {
+  if text.is_blank() { return [] }
+  read_rows(text) catch csv.ParseError(error) {
+    fail BadLine { line: error.line, problem: "{error.kind.message()}" }
+  }
+}
+
+fn read_rows(text: Str) -> List<ResultLine> {
+  var reader = csv.named_reader(text, ','), results = List<ResultLine>()
+  reader.rename_columns(name => name.trim().lower_ascii())
+  for column in result_columns {
+    if not reader.names.has(column) {
+      fail BadLine { line: 1, problem: "the header has no column named {column}" }
+    }
+  }
+
+  while reader.next() { results.push(parse_row(reader)) }
+  results
+}
+
+fn parse_row(reader: csv.Reader) -> ResultLine {
+  line = reader.line
+  first = parse_date(cell(reader, "first"), line)
+  second = parse_date(cell(reader, "second"), line)
+
+  // Swapping them would mean guessing the movement's sign.
+  if first >= second {
+    fail BadLine { line, problem: "the first date has to be the earlier one" }
+  }
+
+  quality = parse_quality(cell(reader, "quality"))
+    else fail BadLine { line, problem: "expected a quality from 0 to 1" }
+  movement = parse_movement(cell(reader, "movement_mm"), line)
+  ResultLine { line, pair: Pair { first, second }, comparison: Comparison { quality, movement } }
+}
+
+fn cell(reader: csv.Reader, column: Str) -> Text {
+  text = reader.get(column) else panic("the header was checked")
+  text.trim()
+}
+
+fn parse_date(text: Str, line: Int) -> Date {
+  Date.parse(text) else fail BadLine { line, problem: "expected a date such as 2026-03-14" }
+}
+
+// Numbers are rounded, since radar processors print more digits than mean anything.
+fn parse_quality(text: Str) -> Quality? {
+  Quality.of(try Fraction.from_float(try text.to_float(), :half_even))
+}
+
+fn parse_millimeters(text: Str) -> Movement? {
+  Movement.of(try Millimeters.from_float(try text.to_float(), :half_even))
+}
+
+fn parse_movement(text: Str, line: Int) -> Movement? {
+  if text.is_empty() or text.equals_no_case_ascii("nan") { return none }
+  movement = parse_millimeters(text)
+    else fail BadLine { line, problem: "expected a movement from -1000000 to 1000000, or nothing" }
+  movement
+}

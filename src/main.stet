@@ -5,7 +5,7 @@ import json
 import system
 import time { Date }
 import ./input
-import ./network { Network }
+import ./network { MinQuality, Network, Refusal }
 import ./storage
 
 // Chooses which radar dates to compare next, and reports how the ground has moved.
@@ -15,10 +15,14 @@ type Command =
   | show(network: cli.File)             // print the report, and change nothing
 
 data RunOptions {
-  dates: cli.File?,  // new image dates, one on each line
+  dates: cli.File?,          // new image dates, one on each line
+  results: cli.File?,        // finished comparisons, as CSV: first,second,quality,movement_mm
+  min_quality: MinQuality?,  // the lowest quality that works (0.3 at first, and remembered)
 }
 
 Command is cli.Cli
+
+data Results { file_name: Text = "", lines: List<input.ResultLine> = [] }
 
 // Each case holds the message for the user.
 type Failure = bad_input(Text) | storage_failed(Text) | output_lost(Text)
@@ -50,17 +54,34 @@ fn perform(command: Command) {
 
 fn run(file: cli.File, options: RunOptions) {
   dates = if options.dates is some(named) { read_dates(named) } else { List<Date>() }
+  results = if options.results is some(named) { read_results(named) } else { Results {} }
   output = storage.update(file.path(), (edit network) => {
+    if options.min_quality is some(quality) { network.thresholds.min_quality = quality }
     for date in dates { network.add_date(date) }
+    record_results(edit network, results)
     describe(network)
   }) catch e {
     match e {
       io.Error(error) => fail storage_failure(error)
       json.Error(error) => fail damaged(file, error)
+      Failure(failure) => fail failure
     }
   }
 
   print(output)
+}
+
+fn record_results(edit network: Network, results: Results) {
+  for result in results.lines {
+    network.record(result.pair, result.comparison) catch refusal {
+      problem = match refusal {
+        :unknown_date(date) => "{date} isn't an image date, so add it with --dates"
+        :different_result => "{result.pair} has already finished, with a different result"
+      }
+
+      fail bad_line(results.file_name, input.BadLine { line: result.line, problem })
+    }
+  }
 }
 
 fn show(file: cli.File) {
@@ -74,7 +95,10 @@ fn show(file: cli.File) {
   print(describe(network))
 }
 
-fn describe(network: Network) -> Text { "{network.dates.size.with_noun("date", "dates")}\n" }
+fn describe(network: Network) -> Text {
+  dates = network.dates.size.with_noun("date", "dates")
+  "{dates}, and {network.measurements().size} of {network.pairs.size} pairs worked\n"
+}
 
 fn print(output: Str) {
   io.write_stdout(output) catch e { fail Failure.output_lost("the report is incomplete: {e}") }
@@ -82,15 +106,21 @@ fn print(output: Str) {
 
 fn read_dates(file: cli.File) -> List<Date> {
   text = read_input(file)
-  input.parse_dates(text) catch e { fail bad_line(file, e) }
+  input.parse_dates(text) catch e { fail bad_line(file.text(), e) }
+}
+
+fn read_results(file: cli.File) -> Results {
+  text = read_input(file)
+  lines = input.parse_results(text) catch e { fail bad_line(file.text(), e) }
+  Results { file_name: file.text(), lines }
 }
 
 fn read_input(file: cli.File) -> Text {
   io.read_text(file.path()) catch e { fail Failure.bad_input("{e.unquoted()}") }
 }
 
-fn bad_line(file: cli.File, error: input.BadLine) -> Failure {
-  :bad_input("{file.text()}: line {error.line}: {error.problem}")
+fn bad_line(file_name: Str, error: input.BadLine) -> Failure {
+  :bad_input("{file_name}: line {error.line}: {error.problem}")
 }
 
 fn storage_failure(error: io.Error) -> Failure { :storage_failed("{error.unquoted()}") }

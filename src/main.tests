@@ -11,6 +11,10 @@ fn with_network(scene: fn()) {
   })
 }
 
+fn write_results(rows: [Str]) {
+  write_file("results", "first,second,quality,movement_mm\n{rows.join("\n")}\n")
+}
+
 fn refusal(exit_code: u8, message: Str) -> CommandResult {
   CommandResult { exit_code, stderr: "pairnet: {message}\n" }
 }
@@ -48,5 +52,45 @@ test "a bad date is refused, along with the rest of its file" with scenarios {
       == refusal(2, "bad: line 2: expected a date such as 2026-03-14")
     expect run_command("run net --dates absent") == refusal(2, "absent: no such file or folder")
     expect run_command("show net").stdout.starts_with("0 dates")
+  })
+}
+
+test "a result may be given again, but it can't change" with scenarios {
+  with_network(() => {
+    write_results(["2026-04-01,2026-04-13,0.8,-2"])
+    expect run_command("run net --dates spring --results results").exit_code == 0
+    saved = read_file("net")
+    expect run_command("run net --results results").exit_code == 0
+
+    write_results(["2026-04-13,2026-04-25,0.8,-2", "2026-04-01,2026-04-13,0.8,-3"])
+    expect run_command("run net --results results") == refusal(
+      2,
+      "results: line 3: 2026-04-01 2026-04-13 has already finished, with a different result",
+    )
+    expect read_file("net") == saved
+  })
+}
+
+test "a result for an unknown date is refused, along with the whole run" with scenarios {
+  with_network(() => {
+    saved = read_file("net")
+    write_results([each("2026-04-01,2026-04-02,0.8,-2", "2026-04-02,2026-04-13,0.8,-2")])
+    expect run_command("run net --dates spring --results results")
+      == refusal(2, "results: line 2: 2026-04-02 isn't an image date, so add it with --dates")
+    expect read_file("net") == saved
+  })
+}
+
+test "the lowest quality is remembered, and applies to earlier results" with scenarios {
+  with_network(() => {
+    write_results([
+      "2026-04-01,2026-04-13,0.3,-2",
+      "2026-04-13,2026-04-25,0.299,-2",
+      "2026-04-25,2026-05-07,0.9,",
+    ])
+    expect run_command("run net --dates spring --results results").stdout.contains("1 of 3 pairs")
+    expect run_command("run net --min-quality 0.2").exit_code == 0
+    expect run_command("show net").stdout.contains("2 of 3 pairs")
+    expect run_command("run net --min-quality {each("0", "1.1")}").exit_code == 2
   })
 }

@@ -1,14 +1,46 @@
 // All that is remembered from one run to the next.
 import json { Json }
 import time { Date }
+import ./pair { Comparison, Fraction, Millimeters, Movement, Pair }
 
-pub type Network { pub readonly dates: Set<Date> = Set() }
-  // No date is ever forgotten.
+pub type Progress = pending | finished(Comparison)
+
+pub type MinQuality = Fraction where 0 < it <= 1
+pub type Tolerance = Millimeters where it >= 0
+
+pub data Thresholds { min_quality: MinQuality = 0.3, tolerance: Tolerance = 5 }
+
+// A comparison that worked.
+pub data Measurement { quality: MinQuality, movement: Movement }
+
+pub fn Thresholds.measurement(self, comparison: Comparison) -> Measurement? {
+  claim (result is not none)
+    == (comparison.quality >= @min_quality and comparison.movement is not none)
+  claim if result is some(measured) { comparison.movement == measured.movement }
+
+  if comparison.quality < @min_quality { return none }
+  Measurement { quality: comparison.quality, movement: try comparison.movement }
+}
+
+pub type Network {
+  pub thresholds: Thresholds = Thresholds {},
+  pub readonly dates: Set<Date> = Set(),
+  pub readonly pairs: Map<Pair, Progress> = Map(),
+}
+  claim every pair, _ in @pairs { @dates.has(pair.first) and @dates.has(pair.second) }
+  // No date or pair is ever forgotten, and a result never changes.
   claim every method {
     every date in old @dates { @dates.has(date) }
   }
+  claim every method {
+    every pair, progress in old @pairs {
+      @pairs.has(pair) and (progress is :pending or @pairs.get(pair) == progress)
+    }
+  }
 
 pub Network is Json { is_saved = true }
+
+pub type Refusal = unknown_date(Date) | different_result
 
 pub fn Network.new() -> Network { Network {} }
 
@@ -16,4 +48,34 @@ pub fn Network.add_date(edit self, date: Date) {
   claim @dates.has(date)
 
   @dates.add(date)
+}
+
+// The pair needn't have been ordered, so that a team can load the comparisons that it already has.
+pub fn Network.record(edit self, pair: Pair, comparison: Comparison) {
+  claim if succeeds { @pairs.get(pair) == Progress.finished(comparison) }
+
+  if not @dates.has(pair.first) { fail Refusal.unknown_date(pair.first) }
+  if not @dates.has(pair.second) { fail Refusal.unknown_date(pair.second) }
+  if @pairs.get(pair) is some(:finished(earlier)) and earlier != comparison {
+    fail Refusal.different_result
+  }
+
+  @pairs[pair] = :finished(comparison)
+}
+
+// Returns the comparisons that worked.
+pub fn Network.measurements(self) -> Map<Pair, Measurement> {
+  claim every pair: Pair { result.get(pair) == @measurement(pair) }
+
+  var measurements = Map<Pair, Measurement>()
+  for pair, _ in @pairs {
+    if @measurement(pair) is some(measured) { measurements[pair] = measured }
+  }
+
+  measurements
+}
+
+pub fn Network.measurement(self, pair: Pair) -> Measurement? {
+  some(:finished(comparison)) = @pairs.get(pair) else return none
+  @thresholds.measurement(comparison)
 }

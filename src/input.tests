@@ -1,0 +1,42 @@
+const header = "first,second,quality,movement_mm\n"
+
+fn comparison_in(cells: Str) -> Comparison {
+  parse_results("{header}2026-01-01,2026-01-13,{cells}")[0].comparison
+}
+
+expect "{parse_dates("\u{feff}2026-01-13\r\n\n 2026-01-01 ")}" == "[2026-01-13, 2026-01-01]"
+expect parse_dates("2026-01-01\n2026-02-30") fails BadLine { line: 2, .. }
+
+test "columns are found by name, and others are ignored" {
+  text =
+    "\u{feff}Quality, job, movement_mm, second, first\r\n\r\n0.8, x, -2.5, 2026-01-13, 2026-01-01"
+  [result] = parse_results(text) else panic("there's one row")
+  expect "{result.pair}" == "2026-01-01 2026-01-13" and result.line == 3
+  expect result.comparison == Comparison { quality: 0.8, movement: -2.5 }
+}
+
+expect parse_results(each("", "\n", header)).is_empty()
+expect parse_results("first,second,quality\n") fails BadLine { line: 1, .. }
+expect comparison_in("0.12345678,-1.23456e1") == Comparison { quality: 0.123457, movement: -12.346 }
+expect comparison_in(each("0,", "0,NaN")) == Comparison { quality: 0, movement: none }
+expect comparison_in("1,-1000000") == Comparison { quality: 1, movement: -1_000_000 }
+
+test "a bad row is refused, with its line" {
+  expect comparison_in(each("1.1,0", "-0.1,0", "nan,0", ",0")) fails BadLine { line: 2, .. }
+  expect comparison_in(each("1,x", "1,inf", "1,3.4e38", "1,1000001")) fails BadLine { line: 2, .. }
+  expect comparison_in(each("1", "1,2,3", "1,\"2")) fails BadLine { line: 2, .. }
+  first = each("2026-01-13", "2026-01-14", "20260101")
+  expect parse_results("{header}{first},2026-01-13,1,0") fails BadLine { line: 2, .. }
+}
+
+test "damaged results are read or refused, and never crash" (position: u16, new_byte: u8?) {
+  var bytes = concat([header, "2026-01-01,2026-01-13,0.8,-2.5\n2026-01-13,2026-01-25,\"0\",\n"])
+  index = Int(position) % bytes.size
+  if new_byte is some(byte) { bytes[index] = byte } else { bytes.truncate(index) }
+  results = parse_results(bytes.utf8_lossy()) catch error {
+    expect 1 <= error.line <= 4
+    return
+  }
+
+  expect results.size <= 2
+}
