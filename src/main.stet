@@ -6,6 +6,7 @@ import system
 import time { Date }
 import ./input
 import ./network { MinQuality, Network, Refusal }
+import ./report { Report }
 import ./storage
 
 // Chooses which radar dates to compare next, and reports how the ground has moved.
@@ -55,11 +56,11 @@ fn perform(command: Command) {
 fn run(file: cli.File, options: RunOptions) {
   dates = if options.dates is some(named) { read_dates(named) } else { List<Date>() }
   results = if options.results is some(named) { read_results(named) } else { Results {} }
-  output = storage.update(file.path(), (edit network) => {
+  report = storage.update(file.path(), (edit network) => {
     if options.min_quality is some(quality) { network.thresholds.min_quality = quality }
     for date in dates { network.add_date(date) }
     record_results(edit network, results)
-    describe(network)
+    Report.of(network)
   }) catch e {
     match e {
       io.Error(error) => fail storage_failure(error)
@@ -68,7 +69,7 @@ fn run(file: cli.File, options: RunOptions) {
     }
   }
 
-  print(output)
+  print(report)
 }
 
 fn record_results(edit network: Network, results: Results) {
@@ -92,16 +93,13 @@ fn show(file: cli.File) {
     }
   }
 
-  print(describe(network))
+  print(Report.of(network))
 }
 
-fn describe(network: Network) -> Text {
-  dates = network.dates.size.with_noun("date", "dates")
-  "{dates}, and {network.measurements().size} of {network.pairs.size} pairs worked\n"
-}
-
-fn print(output: Str) {
-  io.write_stdout(output) catch e { fail Failure.output_lost("the report is incomplete: {e}") }
+fn print(report: Report) {
+  io.write_stdout(report.to_text()) catch e {
+    fail Failure.output_lost("the report is incomplete: {e}")
+  }
 }
 
 fn read_dates(file: cli.File) -> List<Date> {

@@ -88,9 +88,37 @@ test "the lowest quality is remembered, and applies to earlier results" with sce
       "2026-04-13,2026-04-25,0.299,-2",
       "2026-04-25,2026-05-07,0.9,",
     ])
-    expect run_command("run net --dates spring --results results").stdout.contains("1 of 3 pairs")
+    expect run_command("run net --dates spring --results results").stdout.contains("1 accepted")
     expect run_command("run net --min-quality 0.2").exit_code == 0
-    expect run_command("show net").stdout.contains("2 of 3 pairs")
+    expect run_command("show net").stdout.contains("2 accepted")
     expect run_command("run net --min-quality {each("0", "1.1")}").exit_code == 2
+  })
+}
+
+test "the history starts again after a gap, until a pair spans it" with scenarios {
+  with_network(() => {
+    write_results([
+      "2026-04-01,2026-04-13,0.8,-2",
+      "2026-04-13,2026-04-25,0.1,40",
+      "2026-04-25,2026-05-07,0.8,-3",
+    ])
+    expect run_command("run net --dates spring --results results").stdout.contains("""
+      Movement since 2026-04-01, in mm:
+        2026-04-01   0.000
+        2026-04-13  -2.000
+
+      Movement since 2026-04-25, in mm:
+        2026-04-25   0.000
+        2026-05-07  -3.000
+      """)
+
+    write_results(["2026-04-13,2026-05-07,0.6,-7"])
+    expect run_command("run net --results results").stdout.contains("""
+      Movement since 2026-04-01, in mm:
+        2026-04-01   0.000
+        2026-04-13  -2.000
+        2026-04-25  -6.000
+        2026-05-07  -9.000
+      """)
   })
 }
