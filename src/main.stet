@@ -5,7 +5,7 @@ import json
 import system
 import time { Date }
 import ./input
-import ./network { MinQuality, Network, Refusal }
+import ./network { MinQuality, Network, Tolerance }
 import ./report { Report }
 import ./storage
 
@@ -19,6 +19,7 @@ data RunOptions {
   dates: cli.File?,          // new image dates, one on each line
   results: cli.File?,        // finished comparisons, as CSV: first,second,quality,movement_mm
   min_quality: MinQuality?,  // the lowest quality that works (0.3 at first, and remembered)
+  tolerance: Tolerance?,     // how many mm a triangle may be off (5 at first, and remembered)
 }
 
 Command is cli.Cli
@@ -58,6 +59,7 @@ fn run(file: cli.File, options: RunOptions) {
   results = if options.results is some(named) { read_results(named) } else { Results {} }
   report = storage.update(file.path(), (edit network) => {
     if options.min_quality is some(quality) { network.thresholds.min_quality = quality }
+    if options.tolerance is some(tolerance) { network.thresholds.tolerance = tolerance }
     for date in dates { network.add_date(date) }
     record_results(edit network, results)
     Report.of(network)

@@ -122,3 +122,33 @@ test "the history starts again after a gap, until a pair spans it" with scenario
       """)
   })
 }
+
+test "suspect pairs are listed and left out of the history, until the tolerance allows them"
+    with scenarios {
+  with_network(() => {
+    write_results([
+      "2026-04-01,2026-04-13,0.8,-2",
+      "2026-04-01,2026-04-25,0.8,24",
+      "2026-04-13,2026-04-25,0.8,-2",
+      "2026-04-13,2026-05-07,0.8,-4",
+      "2026-04-25,2026-05-07,0.8,-2",
+    ])
+    expect run_command("run net --dates spring --results results").stdout.contains("""
+      Suspect pairs:
+        2026-04-01 2026-04-13  off in 1 of 1 triangle, by up to 28.000 mm
+        2026-04-01 2026-04-25  off in 1 of 1 triangle, by up to 28.000 mm
+
+      Movement since 2026-04-13, in mm:
+        2026-04-13   0.000
+        2026-04-25  -2.000
+        2026-05-07  -4.000
+
+      Dates with no accepted pair, so their movement is unknown:
+        2026-04-01
+      """)
+
+    expect run_command("run net --tolerance 27.999").stdout.contains("2 suspect")
+    expect run_command("run net --tolerance 28").stdout.contains("0 suspect")
+    expect run_command("show net").stdout.contains("5 accepted (0 unchecked), 0 suspect")
+  })
+}

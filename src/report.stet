@@ -1,30 +1,70 @@
 // What a run or `show` prints.
 import unicode
+import ./closure { Tally }
 import ./history { Segment }
 import ./network { Network }
+import ./pair { Pair }
 
-pub data Report { dates: Int, accepted: Int, failed: Int, history: List<Segment> }
+pub data Report { counts: Counts, suspects: List<Suspect>, history: List<Segment> }
+
+// `unchecked` counts the accepted pairs that are in no triangle.
+pub data Counts { dates: Int, accepted: Int, unchecked: Int, suspect: Int, failed: Int }
+
+pub data Suspect { pair: Pair, triangles: Tally }
 
 pub fn Report.of(network: Network) -> Report {
-  accepted = network.measurements()
+  review = closure.review(network.measurements(), network.thresholds.tolerance)
   Report {
-    dates: network.dates.size,
-    accepted: accepted.size,
-    failed: network.pairs.size - accepted.size,
-    history: history.segments(network.dates.keys(), accepted),
+    counts: count(network, review),
+    suspects: in_order(review.suspects.keys())
+      .map(pair => Suspect { pair, triangles: review.tallies[pair] }),
+    history: history.segments(network.dates.keys(), review.accepted),
   }
 }
 
+fn count(network: Network, review: closure.Review) -> Counts {
+  Counts {
+    dates: network.dates.size,
+    accepted: review.accepted.size,
+    unchecked: review.accepted.count((pair, _) => not review.tallies.has(pair)),
+    suspect: review.suspects.size,
+    failed: network.pairs.count(
+      (pair, progress) => progress is :finished(_) and network.measurement(pair) is none
+    ),
+  }
+}
+
+fn in_order(pairs: [Pair]) -> List<Pair> { pairs.sorted_by(pair => (pair.first, pair.second)) }
+
 pub fn Report.to_text(self) -> Text {
-  var text = "{@dates.with_noun("date", "dates")}. Pairs: {@accepted} accepted, {@failed} failed.\n"
-  for segment in @history.filter(segment => segment.points.size > 1) {
+  @counts.to_text() + suspects_text(@suspects) + history_text(@history)
+}
+
+fn Counts.to_text(self) -> Text {
+  "{@dates.with_noun("date", "dates")}. Pairs: {@accepted} accepted ({@unchecked} unchecked), "
+    + "{@suspect} suspect, {@failed} failed.\n"
+}
+
+fn suspects_text(suspects: [Suspect]) -> Text {
+  section("Suspect pairs", suspects, [], suspect => {
+    Tally { closed, failed, worst_miss } = suspect.triangles
+    [
+      "{suspect.pair}",
+      "off in {failed} of {(closed + failed).with_noun("triangle", "triangles")}, by up to {worst_miss} mm",
+    ]
+  })
+}
+
+fn history_text(segments: [Segment]) -> Text {
+  var text = ""
+  for segment in segments.filter(segment => segment.points.size > 1) {
     title = "Movement since {segment.points[0].date}, in mm"
     text += section(title, segment.points, [:left, :right], point => {
       ["{point.date}", "{point.movement}"]
     })
   }
 
-  alone = @history.filter(segment => segment.points.size == 1)
+  alone = segments.filter(segment => segment.points.size == 1)
   text
     + section("Dates with no accepted pair, so their movement is unknown", alone, [], segment => {
       ["{segment.points[0].date}"]

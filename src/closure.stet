@@ -1,0 +1,145 @@
+// Finds suspect pairs, by checking that the movements around each triangle add up to about zero.
+import ./network { Measurement, Tolerance }
+import ./pair { Millimeters, Pair }
+
+// How a pair's triangles turned out. `worst_miss` is the furthest that one was from zero.
+pub data Tally { closed: Int = 0, failed: Int = 0, worst_miss: Millimeters = 0 }
+
+// Each comparison that worked is either accepted or suspect. One in no triangle has no tally.
+pub data Review { accepted: Map<Pair, Measurement>, suspects: Set<Pair>, tallies: Map<Pair, Tally> }
+
+// `early` and `late` meet at the middle date, and `whole` spans them both.
+pub data Triangle { early: Pair, late: Pair, whole: Pair }
+  where early.second == late.first, whole.first == early.first, whole.second == late.second
+
+spec fn Triangle.is_in(self, measured: Map<Pair, Measurement>) -> Bool {
+  measured.has(@early) and measured.has(@late) and measured.has(@whole)
+}
+
+spec fn Triangle.has_side(self, pair: Pair) -> Bool {
+  pair == @early or pair == @late or pair == @whole
+}
+
+// Whether all three sides were measured, and they don't add up.
+pub spec fn fails_to_close(
+  triangle: Triangle,
+  measured: Map<Pair, Measurement>,
+  tolerance: Tolerance,
+) -> Bool {
+  early = measured.get(triangle.early) else return false
+  late = measured.get(triangle.late) else return false
+  whole = measured.get(triangle.whole) else return false
+  around = early.movement.units + late.movement.units - whole.movement.units
+  around > tolerance.units or around < -tolerance.units
+}
+
+pub fn review(measured: Map<Pair, Measurement>, tolerance: Tolerance) -> Review {
+  claim every pair: Pair {
+    result.accepted.get(pair) == if result.suspects.has(pair) { none } else { measured.get(pair) }
+  }
+
+  claim every triangle: Triangle { not fails_to_close(triangle, result.accepted, tolerance) }
+
+  // No pair is suspected without evidence.
+  claim every pair in result.suspects {
+    any triangle: Triangle {
+      triangle.has_side(pair) and fails_to_close(triangle, measured, tolerance)
+    }
+  }
+
+  triangles = find_triangles(measured)
+  tallies = tally(triangles, measured, tolerance)
+  failed = triangles.filter(triangle => triangle.miss(measured) > tolerance)
+  prove every triangle: Triangle {
+    failed.has(triangle) == fails_to_close(triangle, measured, tolerance)
+  }
+
+  suspects = find_suspects(failed, tallies)
+  Review { accepted: measured.filter((pair, _) => not suspects.has(pair)), suspects, tallies }
+}
+
+fn Triangle.sides(self) -> List<Pair> { [@early, @late, @whole] }
+
+fn Triangle.miss(self, measured: Map<Pair, Measurement>) -> Millimeters {
+  (measured[@early].movement + measured[@late].movement - measured[@whole].movement).abs()
+}
+
+fn find_triangles(measured: Map<Pair, Measurement>) -> List<Triangle> {
+  claim every triangle: Triangle { result.has(triangle) == triangle.is_in(measured) }
+
+  pairs = measured.keys()
+  starting_on = pairs.group_by(pair => pair.first)
+  prove every late in pairs { starting_on[late.first].has(late) }
+  var triangles = List<Triangle>()
+  for at, early in pairs {
+    invariant every triangle: Triangle {
+      triangles.has(triangle) == (triangle.is_in(measured) and pairs[..at].has(triangle.early))
+    }
+
+    if starting_on.get(early.second) is some(lates) {
+      prove every late in lates { pairs.has(late) and late.first == early.second }
+      prove every late in lates { measured.has(late) }
+      triangles += triangles_on(early, lates, measured)
+    }
+  }
+
+  triangles
+}
+
+fn triangles_on(early: Pair, lates: [Pair], measured: Map<Pair, Measurement>) -> List<Triangle> {
+  claim every triangle: Triangle {
+    result.has(triangle)
+      == (triangle.early == early and lates.has(triangle.late) and measured.has(triangle.whole))
+  }
+
+  lates
+    .map(late => Triangle { early, late, whole: Pair { first: early.first, second: late.second } })
+    .filter(triangle => measured.has(triangle.whole))
+}
+
+fn tally(
+  triangles: [Triangle],
+  measured: Map<Pair, Measurement>,
+  tolerance: Tolerance,
+) -> Map<Pair, Tally> {
+  var tallies = Map<Pair, Tally>()
+  for triangle in triangles {
+    miss = triangle.miss(measured)
+    for side in triangle.sides() {
+      edit counts = tallies.get_or_insert(side, Tally {})
+      if miss > tolerance { counts.failed += 1 } else { counts.closed += 1 }
+      counts.worst_miss = max(counts.worst_miss, miss)
+    }
+  }
+
+  tallies
+}
+
+fn find_suspects(failed: [Triangle], tallies: Map<Pair, Tally>) -> Set<Pair> {
+  claim every triangle in failed {
+    result.has(triangle.early) or result.has(triangle.late) or result.has(triangle.whole)
+  }
+
+  claim every pair in result {
+    any triangle in failed { triangle.has_side(pair) }
+  }
+
+  var suspects = Set<Pair>()
+  for triangle in failed { suspects.extend(blame(triangle, tallies)) }
+  suspects
+}
+
+// A triangle can't say which of its sides is wrong, but their other triangles can. This blames the
+// side that has failed in the largest share of them, and any that ties with it.
+fn blame(triangle: Triangle, tallies: Map<Pair, Tally>) -> List<Pair> {
+  claim result.has(triangle.early) or result.has(triangle.late) or result.has(triangle.whole)
+  claim every side in result { triangle.has_side(side) }
+
+  sides = triangle.sides()
+  worst = sides.max_by(side => tallies[side].failed_share()) else panic("a triangle has sides")
+  sides.filter(
+    side => side == worst or tallies[side].failed_share() == tallies[worst].failed_share()
+  )
+}
+
+fn Tally.failed_share(self) -> F64 { F64(@failed) / F64(@closed + @failed) }
