@@ -152,3 +152,24 @@ test "suspect pairs are listed and left out of the history, until the tolerance 
     expect run_command("show net").stdout.contains("5 accepted (0 unchecked), 0 suspect")
   })
 }
+
+test "the report says which seasons and gaps have worked" with scenarios {
+  with_network(() => {
+    write_file("dates", "{spring}2026-02-24\n")
+    write_results([
+      "2026-02-24,2026-04-01,0.1,",
+      "2026-04-01,2026-04-13,0.8,-2",
+      "2026-04-01,2026-05-07,0.5,-6",
+    ])
+    expect run_command("run net --dates dates --results results").stdout.ends_with("""
+      Pairs that worked, by season:
+        Dec-Feb  0 of 1
+        Mar-May  2 of 3
+
+      Pairs that worked, by gap:
+        8-14 days   1 of 1
+        31-60 days  1 of 2
+
+      """)
+  })
+}

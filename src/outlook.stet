@@ -1,0 +1,130 @@
+// Learns how likely a comparison is to work, from the ones that have finished.
+//
+// This is logistic regression. Each feature of a pair, such as a season or a gap, has an effect on
+// its odds. The effects are fitted together, so short pairs that fail under snow count against
+// winter, and not against short gaps.
+import time { Date }
+import ./network { Network }
+import ./pair { Pair }
+
+// Seasons are named by their months, so that they suit either hemisphere.
+pub table Season        | label: Str {
+  december_to_february  | "Dec-Feb"
+  march_to_may          | "Mar-May"
+  june_to_august        | "Jun-Aug"
+  september_to_november | "Sep-Nov"
+}
+
+pub fn Season.of(date: Date) -> Season { Season.all[date.month % 12 / 3] }
+
+// The bands follow the usual revisit times of 6 and 12 days. One is for about a year, when the
+// ground may look the same again.
+pub table Gap | label: Str {
+  week        | "1-7 days"
+  two_weeks   | "8-14 days"
+  month       | "15-30 days"
+  two_months  | "31-60 days"
+  four_months | "61-120 days"
+  ten_months  | "121-300 days"
+  year        | "301-430 days"
+  longer      | "over 430 days"
+}
+
+pub table gap_of(days: Int) -> Gap {
+  1..=7     => :week
+  8..=14    => :two_weeks
+  15..=30   => :month
+  31..=60   => :two_months
+  61..=120  => :four_months
+  121..=300 => :ten_months
+  301..=430 => :year
+  else      => :longer
+}
+
+pub type Feature =
+  | any_pair
+  | gap(Gap)
+  | season(Season)
+  | gap_in_season(Gap, Season)
+  | month(Int)
+  | image(Date)
+
+// A pair has the season and month of both its dates, since either image can spoil it.
+fn features_of(pair: Pair) -> List<Feature> {
+  gap = gap_of(pair.gap_days())
+  var features: List<Feature> = [:any_pair, :gap(gap)]
+  for date in [pair.first, pair.second] {
+    features.push_unique(:season(Season.of(date)))
+    features.push_unique(:gap_in_season(gap, Season.of(date)))
+    features.push_unique(:month(date.month))
+    features.push(:image(date))
+  }
+
+  features
+}
+
+// With no results to go by, 12 days has a chance of about 80%, and a year about 40%.
+fn prior_log_odds(pair: Pair) -> F64 { 2 - 0.7 * (1 + F64(pair.gap_days()) / 12).ln() }
+
+fn chance_from(log_odds: F64) -> F64 { 1 / (1 + (-log_odds).exp()) }
+
+// How the finished pairs that have one feature turned out.
+pub data Record { tried: Int = 0, worked: Int = 0 }
+
+pub type Outlook { effects: Map<Feature, F64>, records: Map<Feature, Record> }
+
+data Trial { has_worked: Bool, log_odds: F64 }
+
+// The effects only rank pairs, so they needn't converge fully.
+const fitting_rounds = 100
+
+pub fn Outlook.learn(network: Network) -> Outlook {
+  var trials = List<Trial>(), trials_with = Map<Feature, List<Int>>()
+  for pair, progress in network.pairs {
+    if progress is :pending { continue }
+    for feature in features_of(pair) { trials_with.get_or_insert(feature, []).push(trials.size) }
+    trials.push(Trial {
+      has_worked: network.measurement(pair) is not none,
+      log_odds: prior_log_odds(pair),
+    })
+  }
+
+  var effects = Map<Feature, F64>(), records = Map<Feature, Record>()
+  for _ in 0..fitting_rounds {
+    for feature, indexes in trials_with {
+      refit(edit effects.get_or_insert(feature, 0), edit trials, indexes)
+    }
+  }
+
+  for feature, indexes in trials_with {
+    records[feature] = Record {
+      tried: indexes.size,
+      worked: indexes.count(at => trials[at].has_worked),
+    }
+  }
+
+  Outlook { effects, records }
+}
+
+// Moves one effect toward its best value, given the others. A standard normal prior holds it back
+// where there are few trials. A trial's curvature is at most 1/4, so the step can't overshoot.
+fn refit(edit effect: F64, edit trials: List<Trial>, indexes: [Int]) {
+  var slope = -effect
+  for at in indexes {
+    slope += (if trials[at].has_worked { 1.0 } else { 0.0 }) - chance_from(trials[at].log_odds)
+  }
+
+  step = slope / (1 + F64(indexes.size) / 4)
+  effect += step
+  for at in indexes { trials[at].log_odds += step }
+}
+
+// The chance that comparing this pair will work, from 0 to 1.
+pub fn Outlook.chance(self, pair: Pair) -> F64 {
+  var log_odds = prior_log_odds(pair)
+  for feature in features_of(pair) { log_odds += @effects.get(feature) else 0 }
+  chance_from(log_odds)
+}
+
+// Returns none if no finished pair has this feature.
+pub fn Outlook.record(self, feature: Feature) -> Record? { @records.get(feature) }

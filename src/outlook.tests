@@ -1,0 +1,63 @@
+import ./pair { Comparison }
+import ./samples { day, days, pair_of }
+
+// Learns from two years of images, each compared with those that are `steps` later.
+fn learned_from(steps: [Int], works: fn(Pair) -> Bool) -> Outlook {
+  var network = Network.new()
+  for date in days(61) { network.add_date(date) }
+  for step in steps {
+    for image in 0..61 - step {
+      pair = pair_of(image, image + step)
+      network.record(pair, Comparison { quality: if works(pair) { 0.8 } else { 0.1 }, movement: 0 })
+    }
+  }
+
+  Outlook.learn(network)
+}
+
+fn is_snowy(date: Date) -> Bool { date.month is 12 | 1 | 2 }
+
+test "with no results, a shorter gap is likelier to work" {
+  outlook = Outlook.learn(Network.new())
+  step = each(1..100)
+  expect outlook.chance(pair_of(0, step)) > outlook.chance(pair_of(0, step + 1))
+}
+
+test "snow counts against later winters, and not against short gaps" {
+  outlook = learned_from([1, 2], pair => not is_snowy(pair.first) and not is_snowy(pair.second))
+  expect "{day(92)} {day(105)}" == "2029-01-09 2029-06-14"
+  expect outlook.chance(pair_of(92, 93)) < 0.2
+  expect outlook.chance(pair_of(105, 106)) > 0.9
+
+  // A pair from November to March is a better bet than a short one from November into the snow.
+  expect outlook.chance(pair_of(88, 97)) > outlook.chance(pair_of(88, 89))
+}
+
+test "it learns that a year works where four months doesn't" {
+  outlook = learned_from([1, 10, 30], pair => pair.gap_days() != 120)
+  expect outlook.chance(pair_of(70, 80)) < 0.1
+  expect outlook.chance(pair_of(70, 100)) > 0.9
+}
+
+test "an image whose pairs all failed is a worse bet than its neighbors" {
+  outlook = learned_from([1, 2, 3], pair => pair.first != day(15) and pair.second != day(15))
+  expect outlook.chance(pair_of(15, 19)) < outlook.chance(pair_of(14, 18)) - 0.1
+}
+
+test "each month is in its season" {
+  labels = List.filled_by(12, index => {
+    Season.of(Date.of(2026, index + 1, 1) else panic("that's a date")).label[..3]
+  })
+
+  expect labels.join(" ") == "Dec Dec Mar Mar Mar Jun Jun Jun Sep Sep Sep Dec"
+}
+
+test "each gap is in the band that its label says" {
+  gap = each(1..=431)
+  (low, high) = gap_of(gap).label.trim_suffix(" days").cut('-')
+  expect if high is some(last) {
+    low.to_int() is some(from) and last.to_int() is some(to) and from <= gap <= to
+  } else {
+    gap == 431
+  }
+}
