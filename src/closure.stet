@@ -1,5 +1,5 @@
 // Finds suspect pairs, by checking that the movements around each triangle add up to about zero.
-import ./network { Measurement, Tolerance }
+import ./network { Measurement, Network, Tolerance }
 import ./pair { Millimeters, Pair }
 
 // How a pair's triangles turned out. `worst_miss` is the furthest that one was from zero.
@@ -33,7 +33,11 @@ pub spec fn fails_to_close(
   around > tolerance.units or around < -tolerance.units
 }
 
-pub fn review(measured: Map<Pair, Measurement>, tolerance: Tolerance) -> Review {
+pub fn Review.of(network: Network) -> Review {
+  review(network.measurements(), network.thresholds.tolerance)
+}
+
+fn review(measured: Map<Pair, Measurement>, tolerance: Tolerance) -> Review {
   claim every pair: Pair {
     result.accepted.get(pair) == if result.suspects.has(pair) { none } else { measured.get(pair) }
   }

@@ -6,6 +6,7 @@ import system
 import time { Date }
 import ./input
 import ./network { MinQuality, Network, Tolerance }
+import ./plan { Batch, Budget }
 import ./report { Report }
 import ./storage
 
@@ -16,6 +17,7 @@ type Command =
   | show(network: cli.File)             // print the report, and change nothing
 
 data RunOptions {
+  budget: Budget,            // the most pairs that this run may order
   dates: cli.File?,          // new image dates, one on each line
   results: cli.File?,        // finished comparisons, as CSV: first,second,quality,movement_mm
   min_quality: MinQuality?,  // the lowest quality that works (0.3 at first, and remembered)
@@ -62,7 +64,8 @@ fn run(file: cli.File, options: RunOptions) {
     if options.tolerance is some(tolerance) { network.thresholds.tolerance = tolerance }
     for date in dates { network.add_date(date) }
     record_results(edit network, results)
-    Report.of(network)
+    batch = plan.order_batch(edit network, options.budget)
+    Report.of(network, batch)
   }) catch e {
     match e {
       io.Error(error) => fail storage_failure(error)
@@ -95,7 +98,7 @@ fn show(file: cli.File) {
     }
   }
 
-  print(Report.of(network))
+  print(Report.of(network, Batch {}))
 }
 
 fn print(report: Report) {

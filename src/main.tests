@@ -1,5 +1,8 @@
 // These tests run the real main on a simulated machine.
-import server/scenarios { CommandResult, read_file, run_command, write_file }
+import server/scenarios {
+  CommandResult, check_all_or_nothing, check_concurrent, read_file, start_command, run_command,
+  write_file,
+}
 
 const spring = "2026-04-01\n2026-04-13\n2026-04-25\n2026-05-07\n"
 
@@ -22,8 +25,8 @@ fn refusal(exit_code: u8, message: Str) -> CommandResult {
 test "dates are remembered, and one that's given twice counts once" with scenarios {
   with_network(() => {
     write_file("more", "2026-05-07\n2026-03-20\n")
-    expect run_command("run net --dates spring").stdout.starts_with("4 dates")
-    expect run_command("run net --dates more").stdout.starts_with("5 dates")
+    expect run_command("run net --budget 0 --dates spring").stdout.starts_with("4 dates")
+    expect run_command("run net --budget 0 --dates more").stdout.starts_with("5 dates")
     expect run_command("show net").stdout.starts_with("5 dates")
   })
 }
@@ -31,7 +34,7 @@ test "dates are remembered, and one that's given twice counts once" with scenari
 test "a network is never replaced, or started by a mistyped name" with scenarios {
   with_network(() => {
     expect run_command("init net") == refusal(1, "net: it already exists")
-    expect run_command("run nett") == refusal(1, "nett: no such file or folder")
+    expect run_command("run nett --budget 0") == refusal(1, "nett: no such file or folder")
     expect run_command("show nett") == refusal(1, "nett: no such file or folder")
   })
 }
@@ -39,7 +42,7 @@ test "a network is never replaced, or started by a mistyped name" with scenarios
 test "a damaged network file is left as it is" with scenarios {
   with_network(() => {
     write_file("net", `{"dates":[`)
-    outcome = run_command("run net --dates spring")
+    outcome = run_command("run net --budget 0 --dates spring")
     expect outcome.exit_code == 1 and outcome.stderr.contains("is damaged")
     expect read_file("net") == `{"dates":[`
   })
@@ -48,9 +51,10 @@ test "a damaged network file is left as it is" with scenarios {
 test "a bad date is refused, along with the rest of its file" with scenarios {
   with_network(() => {
     write_file("bad", "2026-04-01\n1 May\n")
-    expect run_command("run net --dates bad")
+    expect run_command("run net --budget 0 --dates bad")
       == refusal(2, "bad: line 2: expected a date such as 2026-03-14")
-    expect run_command("run net --dates absent") == refusal(2, "absent: no such file or folder")
+    expect run_command("run net --budget 0 --dates absent")
+      == refusal(2, "absent: no such file or folder")
     expect run_command("show net").stdout.starts_with("0 dates")
   })
 }
@@ -58,12 +62,12 @@ test "a bad date is refused, along with the rest of its file" with scenarios {
 test "a result may be given again, but it can't change" with scenarios {
   with_network(() => {
     write_results(["2026-04-01,2026-04-13,0.8,-2"])
-    expect run_command("run net --dates spring --results results").exit_code == 0
+    expect run_command("run net --budget 0 --dates spring --results results").exit_code == 0
     saved = read_file("net")
-    expect run_command("run net --results results").exit_code == 0
+    expect run_command("run net --budget 0 --results results").exit_code == 0
 
     write_results(["2026-04-13,2026-04-25,0.8,-2", "2026-04-01,2026-04-13,0.8,-3"])
-    expect run_command("run net --results results") == refusal(
+    expect run_command("run net --budget 0 --results results") == refusal(
       2,
       "results: line 3: 2026-04-01 2026-04-13 has already finished, with a different result",
     )
@@ -75,7 +79,7 @@ test "a result for an unknown date is refused, along with the whole run" with sc
   with_network(() => {
     saved = read_file("net")
     write_results([each("2026-04-01,2026-04-02,0.8,-2", "2026-04-02,2026-04-13,0.8,-2")])
-    expect run_command("run net --dates spring --results results")
+    expect run_command("run net --budget 0 --dates spring --results results")
       == refusal(2, "results: line 2: 2026-04-02 isn't an image date, so add it with --dates")
     expect read_file("net") == saved
   })
@@ -88,10 +92,11 @@ test "the lowest quality is remembered, and applies to earlier results" with sce
       "2026-04-13,2026-04-25,0.299,-2",
       "2026-04-25,2026-05-07,0.9,",
     ])
-    expect run_command("run net --dates spring --results results").stdout.contains("1 accepted")
-    expect run_command("run net --min-quality 0.2").exit_code == 0
+    expect run_command("run net --budget 0 --dates spring --results results").stdout
+      .contains("1 accepted")
+    expect run_command("run net --budget 0 --min-quality 0.2").exit_code == 0
     expect run_command("show net").stdout.contains("2 accepted")
-    expect run_command("run net --min-quality {each("0", "1.1")}").exit_code == 2
+    expect run_command("run net --budget 0 --min-quality {each("0", "1.1")}").exit_code == 2
   })
 }
 
@@ -102,7 +107,7 @@ test "the history starts again after a gap, until a pair spans it" with scenario
       "2026-04-13,2026-04-25,0.1,40",
       "2026-04-25,2026-05-07,0.8,-3",
     ])
-    expect run_command("run net --dates spring --results results").stdout.contains("""
+    expect run_command("run net --budget 0 --dates spring --results results").stdout.contains("""
       Movement since 2026-04-01, in mm:
         2026-04-01   0.000
         2026-04-13  -2.000
@@ -113,7 +118,7 @@ test "the history starts again after a gap, until a pair spans it" with scenario
       """)
 
     write_results(["2026-04-13,2026-05-07,0.6,-7"])
-    expect run_command("run net --results results").stdout.contains("""
+    expect run_command("run net --budget 0 --results results").stdout.contains("""
       Movement since 2026-04-01, in mm:
         2026-04-01   0.000
         2026-04-13  -2.000
@@ -133,7 +138,7 @@ test "suspect pairs are listed and left out of the history, until the tolerance 
       "2026-04-13,2026-05-07,0.8,-4",
       "2026-04-25,2026-05-07,0.8,-2",
     ])
-    expect run_command("run net --dates spring --results results").stdout.contains("""
+    expect run_command("run net --budget 0 --dates spring --results results").stdout.contains("""
       Suspect pairs:
         2026-04-01 2026-04-13  off in 1 of 1 triangle, by up to 28.000 mm
         2026-04-01 2026-04-25  off in 1 of 1 triangle, by up to 28.000 mm
@@ -147,8 +152,8 @@ test "suspect pairs are listed and left out of the history, until the tolerance 
         2026-04-01
       """)
 
-    expect run_command("run net --tolerance 27.999").stdout.contains("2 suspect")
-    expect run_command("run net --tolerance 28").stdout.contains("0 suspect")
+    expect run_command("run net --budget 0 --tolerance 27.999").stdout.contains("2 suspect")
+    expect run_command("run net --budget 0 --tolerance 28").stdout.contains("0 suspect")
     expect run_command("show net").stdout.contains("5 accepted (0 unchecked), 0 suspect")
   })
 }
@@ -161,7 +166,7 @@ test "the report says which seasons and gaps have worked" with scenarios {
       "2026-04-01,2026-04-13,0.8,-2",
       "2026-04-01,2026-05-07,0.5,-6",
     ])
-    expect run_command("run net --dates dates --results results").stdout.ends_with("""
+    expect run_command("run net --budget 0 --dates dates --results results").stdout.ends_with("""
       Pairs that worked, by season:
         Dec-Feb  0 of 1
         Mar-May  2 of 3
@@ -171,5 +176,59 @@ test "the report says which seasons and gaps have worked" with scenarios {
         31-60 days  1 of 2
 
       """)
+  })
+}
+
+test "each run orders new pairs, up to its budget" with scenarios {
+  with_network(() => {
+    expect run_command("run net --budget 2 --dates spring").stdout.starts_with("""
+      4 dates. Pairs: 0 accepted (0 unchecked), 0 suspect, 0 failed, 2 pending.
+
+      Next pairs to process:
+        2026-04-01 2026-04-13  12 days  reconnect  82% likely to work
+        2026-04-13 2026-04-25  12 days  reconnect  82% likely to work
+
+      Dates with
+      """)
+    expect run_command("run net --budget 1").stdout.contains("""
+      Next pairs to process:
+        2026-04-25 2026-05-07  12 days  reconnect  82% likely to work
+
+      Still pending from earlier runs:
+        2026-04-01 2026-04-13
+        2026-04-13 2026-04-25
+
+      Dates with
+      """)
+    expect run_command(each("run net", "run net --budget -1")).exit_code == 2
+  })
+}
+
+test "orders whose report was lost are shown as pending" with scenarios {
+  with_network(() => {
+    process = start_command("run net --budget 1 --dates spring")
+    process.close_output()
+    expect process.wait_for_exit(1m) == 3
+    expect run_command("show net").stdout.contains("earlier runs:\n  2026-04-01 2026-04-13\n")
+  })
+}
+
+table Concurrent | arguments: Str {
+  order          | "run net --budget 2 --dates spring"
+  record         | "run net --budget 1 --dates spring --results results"
+  show           | "show net"
+}
+
+test "two commands at once act as if one ran after the other" with scenarios {
+  with_network(() => {
+    write_results(["2026-04-01,2026-04-13,0.1,"])
+    check_concurrent(each(Concurrent.all).arguments, each(Concurrent.all).arguments)
+  })
+}
+
+test "whatever fails, a run is saved whole or not at all" with scenarios {
+  with_network(() => {
+    write_results(["2026-04-01,2026-04-13,0.8,-2"])
+    check_all_or_nothing("run net --budget 9 --dates spring --results results", reads: ["show net"])
   })
 }

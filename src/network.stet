@@ -63,6 +63,36 @@ pub fn Network.record(edit self, pair: Pair, comparison: Comparison) {
   @pairs[pair] = :finished(comparison)
 }
 
+pub fn Network.can_order(self, pair: Pair) -> Bool {
+  @dates.has(pair.first) and @dates.has(pair.second) and not @pairs.has(pair)
+}
+
+// This is the only way for a pair to become pending.
+pub fn Network.order(edit self, pair: Pair) {
+  proved require @can_order(pair)
+  claim @has_ordered(old self, [pair])
+
+  @pairs[pair] = :pending
+}
+
+// Whether all that has changed since `before` is that `batch` was ordered. None of its pairs was
+// finished or pending then, and none is in it twice.
+pub spec fn Network.has_ordered(self, before: Network, batch: [Pair]) -> Bool {
+  identical(@dates, before.dates)
+    and @thresholds == before.thresholds
+    and (every pair in batch { not before.pairs.has(pair) })
+    and (every i in 0..batch.size, j in 0..i { batch[i] != batch[j] })
+    and every pair: Pair {
+      @pairs.get(pair) == if batch.has(pair) { Progress.pending } else { before.pairs.get(pair) }
+    }
+}
+
+pub fn Network.pending(self) -> List<Pair> {
+  claim every pair: Pair { result.has(pair) == (@pairs.get(pair) == Progress.pending) }
+
+  @pairs.filter((_, progress) => progress is :pending).keys()
+}
+
 // Returns the comparisons that worked.
 pub fn Network.measurements(self) -> Map<Pair, Measurement> {
   claim every pair: Pair { result.get(pair) == @measurement(pair) }

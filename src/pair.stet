@@ -19,6 +19,10 @@ pub fn Pair.between(a: Date, b: Date) -> Pair {
 
 pub fn Pair.gap_days(self) -> Int { time.days_between(@first, @second) }
 
+pub fn in_date_order(pairs: [Pair]) -> List<Pair> {
+  pairs.sorted_by(pair => (pair.first, pair.second))
+}
+
 pub type Millimeters = Decimal(3)
 pub type Fraction = Decimal(6)
 

@@ -1,13 +1,16 @@
 // What a run or `show` prints.
 import unicode
-import ./closure { Tally }
+import ./closure { Review, Tally }
 import ./history { Segment }
 import ./network { Network }
 import ./outlook { Feature, Gap, Outlook, Season }
-import ./pair { Pair }
+import ./pair { Pair, in_date_order }
+import ./plan { Batch }
 
 pub data Report {
   counts: Counts,
+  next: List<Order>,
+  pending: List<Pair>,  // from earlier runs
   suspects: List<Suspect>,
   history: List<Segment>,
   seasons: List<Lesson>,
@@ -15,19 +18,35 @@ pub data Report {
 }
 
 // `unchecked` counts the accepted pairs that are in no triangle.
-pub data Counts { dates: Int, accepted: Int, unchecked: Int, suspect: Int, failed: Int }
+pub data Counts {
+  dates: Int,
+  accepted: Int,
+  unchecked: Int,
+  suspect: Int,
+  failed: Int,
+  pending: Int,
+}
+
+pub type Reason = reconnect
+
+pub data Order { pair: Pair, reason: Reason, chance_percent: Int }
 
 pub data Suspect { pair: Pair, triangles: Tally }
 
 // How the pairs in one season, or with one gap, have turned out.
 pub data Lesson { name: Text, tried: Int, worked: Int }
 
-pub fn Report.of(network: Network) -> Report {
-  review = closure.review(network.measurements(), network.thresholds.tolerance)
+// `network` is as it was saved, with `batch` pending.
+pub fn Report.of(network: Network, batch: Batch) -> Report {
+  review = Review.of(network)
   outlook = Outlook.learn(network)
+  next = orders(batch.reconnecting, :reconnect, outlook)
+  ordered_now = Set.of(next.map(order => order.pair))
   Report {
     counts: count(network, review),
-    suspects: in_order(review.suspects.keys())
+    next,
+    pending: in_date_order(network.pending().filter(pair => not ordered_now.has(pair))),
+    suspects: in_date_order(review.suspects.keys())
       .map(pair => Suspect { pair, triangles: review.tallies[pair] }),
     history: history.segments(network.dates.keys(), review.accepted),
     seasons: Season.all.filter_map(season => lesson(outlook, :season(season), season.label)),
@@ -35,7 +54,7 @@ pub fn Report.of(network: Network) -> Report {
   }
 }
 
-fn count(network: Network, review: closure.Review) -> Counts {
+fn count(network: Network, review: Review) -> Counts {
   Counts {
     dates: network.dates.size,
     accepted: review.accepted.size,
@@ -44,7 +63,16 @@ fn count(network: Network, review: closure.Review) -> Counts {
     failed: network.pairs.count(
       (pair, progress) => progress is :finished(_) and network.measurement(pair) is none
     ),
+    pending: network.pending().size,
   }
+}
+
+fn orders(pairs: [Pair], reason: Reason, outlook: Outlook) -> List<Order> {
+  pairs.map(pair => {
+    chance_percent =
+      (100 * outlook.chance(pair)).round().to_int() else panic("a chance is from 0 to 1")
+    Order { pair, reason, chance_percent }
+  })
 }
 
 fn lesson(outlook: Outlook, feature: Feature, name: Str) -> Lesson? {
@@ -52,10 +80,10 @@ fn lesson(outlook: Outlook, feature: Feature, name: Str) -> Lesson? {
   Lesson { name, tried: record.tried, worked: record.worked }
 }
 
-fn in_order(pairs: [Pair]) -> List<Pair> { pairs.sorted_by(pair => (pair.first, pair.second)) }
-
 pub fn Report.to_text(self) -> Text {
   @counts.to_text()
+    + orders_text(@next)
+    + section("Still pending from earlier runs", @pending, [], pair => ["{pair}"])
     + suspects_text(@suspects)
     + history_text(@history)
     + lessons_text("Pairs that worked, by season", @seasons)
@@ -64,7 +92,18 @@ pub fn Report.to_text(self) -> Text {
 
 fn Counts.to_text(self) -> Text {
   "{@dates.with_noun("date", "dates")}. Pairs: {@accepted} accepted ({@unchecked} unchecked), "
-    + "{@suspect} suspect, {@failed} failed.\n"
+    + "{@suspect} suspect, {@failed} failed, {@pending} pending.\n"
+}
+
+fn orders_text(next: [Order]) -> Text {
+  section("Next pairs to process", next, [:left, :right, :left, :right], order => {
+    [
+      "{order.pair}",
+      order.pair.gap_days().with_noun("day", "days"),
+      order.reason.name,
+      "{order.chance_percent}% likely to work",
+    ]
+  })
 }
 
 fn suspects_text(suspects: [Suspect]) -> Text {

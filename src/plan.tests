@@ -1,0 +1,39 @@
+import ./pair { Comparison, Movement }
+import ./samples { days, pair_of }
+
+// A network in which each listed pair has finished with that movement, or failed if it has none.
+fn network_with(images: Size, finished: [(Int, Int, Movement?)]) -> Network {
+  var network = Network.new()
+  for date in days(images) { network.add_date(date) }
+  for (a, b, movement) in finished {
+    network.record(pair_of(a, b), Comparison { quality: 0.8, movement })
+  }
+
+  network
+}
+
+test "fewer than two dates need no pairs" {
+  var network = network_with(each(0, 1), [])
+  expect order_batch(edit network, Int.max_value()) == Batch {}
+}
+
+test "new dates are chained by their shortest gaps, and once only" {
+  var network = network_with(4, [])
+  expect order_batch(edit network, 3).reconnecting == [pair_of(0, 1), pair_of(1, 2), pair_of(2, 3)]
+  expect order_batch(edit network, 3).reconnecting.is_empty()
+}
+
+test "a failed pair is replaced by another across the same gap" {
+  var network = network_with(4, [(0, 1, 0), (1, 2, none), (2, 3, 0), (0, 2, none), (1, 3, none)])
+  expect order_batch(edit network, 9).reconnecting == [pair_of(0, 3)]
+}
+
+test "a gap stays open once every pair across it has failed" {
+  var network = network_with(3, [(0, 1, 0), (1, 2, none), (0, 2, none)])
+  expect order_batch(edit network, 9) == Batch {}
+}
+
+test "a date that only has suspect pairs is reconnected" {
+  var network = network_with(4, [(0, 1, 28), (0, 2, 0), (1, 2, 0), (1, 3, 0), (2, 3, 0)])
+  expect order_batch(edit network, 1).reconnecting == [pair_of(0, 3)]
+}

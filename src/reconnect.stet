@@ -1,0 +1,94 @@
+// Orders the pairs that would join separated dates.
+import time { Date }
+import ./groups { Groups, is_chained }
+import ./network { Network }
+import ./outlook { Outlook }
+import ./pair { Pair }
+
+// Whether each pair of `batch` joins dates that `links` and the pairs before it leave separated.
+pub spec fn each_reconnects(links: [Pair], batch: [Pair]) -> Bool {
+  every at, pair in batch { not is_chained(links + batch[..at], pair.first, pair.second) }
+}
+
+// Whether no pair that could still be ordered would join dates that `links` leave separated.
+pub spec fn none_would_reconnect(network: Network, links: [Pair]) -> Bool {
+  every pair: Pair {
+    if network.can_order(pair) { is_chained(links, pair.first, pair.second) }
+  }
+}
+
+// Takes the likeliest pairs first, and skips those that have become needless (Kruskal's algorithm).
+// `links` are the pairs that are counted on to connect their dates.
+pub fn order(edit network: Network, links: [Pair], outlook: Outlook, budget: Int) -> List<Pair> {
+  require budget >= 0
+  claim result.size <= budget
+  claim network.has_ordered(old network, result)
+  claim each_reconnects(links, result)
+  claim result.size == budget or none_would_reconnect(old network, links + result)
+
+  if budget == 0 { return [] }
+  var groups = Groups.of(links), batch = List<Pair>()
+  ranked = likeliest_first(pairs_between_groups(network, groups), outlook)
+  for at, pair in ranked {
+    invariant batch.size < budget
+    invariant network.has_ordered(old network, batch)
+    invariant each_reconnects(links, batch)
+    invariant every a: Date, b: Date {
+      groups.are_together(a, b) == is_chained(links + batch, a, b)
+    }
+
+    invariant every done in ranked[..at] { groups.are_together(done.first, done.second) }
+    invariant every done in batch { groups.are_together(done.first, done.second) }
+    invariant every a: Date, b: Date {
+      if is_chained(links, a, b) { groups.are_together(a, b) }
+    }
+
+    if groups.are_together(pair.first, pair.second) { continue }
+    groups.join(pair)
+    network.order(pair)
+    batch.push(pair)
+    if batch.size == budget { break }
+  }
+
+  batch
+}
+
+fn pairs_between_groups(network: Network, groups: Groups) -> List<Pair> {
+  claim every pair: Pair {
+    result.has(pair)
+      == (network.can_order(pair) and not groups.are_together(pair.first, pair.second))
+  }
+
+  dates = network.dates.keys().sorted()
+  var found = List<Pair>()
+  for at, first in dates {
+    invariant every pair: Pair {
+      found.has(pair)
+        == (dates[..at].has(pair.first)
+          and network.can_order(pair)
+          and not groups.are_together(pair.first, pair.second))
+    }
+
+    found += pairs_from(first, dates)
+      .filter(pair => not groups.are_together(first, pair.second) and network.can_order(pair))
+  }
+
+  found
+}
+
+fn pairs_from(first: Date, dates: [Date]) -> List<Pair> {
+  claim every pair: Pair {
+    result.has(pair) == (pair.first == first and dates.has(pair.second))
+  }
+
+  dates.filter(second => first < second).map(second => Pair { first, second })
+}
+
+// Pairs that tie stay in their order.
+fn likeliest_first(pairs: [Pair], outlook: Outlook) -> List<Pair> {
+  claim every pair: Pair { result.has(pair) == pairs.has(pair) }
+
+  var rated = pairs.map(pair => (outlook.chance(pair), pair))
+  rated.sort_by(((chance, _)) => -chance)
+  rated.map(((_, pair)) => pair)
+}
