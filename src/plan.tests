@@ -37,3 +37,45 @@ test "a date that only has suspect pairs is reconnected" {
   var network = network_with(4, [(0, 1, 28), (0, 2, 0), (1, 2, 0), (1, 3, 0), (2, 3, 0)])
   expect order_batch(edit network, 1).reconnecting == [pair_of(0, 3)]
 }
+
+test "a reconnection comes before a check that's likelier to work" {
+  var network =
+    network_with(6, [(0, 1, 0), (1, 2, 0), (2, 3, 0), (3, 4, 0), (4, 5, none), (3, 5, none)])
+  budget = each(1, 2)
+  batch = order_batch(edit network, budget)
+  expect batch.reconnecting == [pair_of(2, 5)]
+  expect batch.checks == if budget == 1 { [] } else { [pair_of(0, 2)] }
+}
+
+test "one check covers two pairs where it can, and the rest of the budget is left" {
+  var network = network_with(5, [])
+  expect order_batch(edit network, 99).checks == [pair_of(0, 2), pair_of(2, 4)]
+  expect order_batch(edit network, 99) == Batch {}
+}
+
+test "a check that fails is replaced" {
+  var network = network_with(4, [(0, 1, 0), (1, 2, 0), (2, 3, 0), (1, 3, 0), (0, 2, none)])
+  expect order_batch(edit network, 99) == Batch { checks: [pair_of(0, 3)] }
+}
+
+test "suspects are checked first, and just until they're cleared or confirmed" {
+  // Pair 3-5 is wrong, and 3-4 is suspected with it. Pairs 0-1 and 1-2 are in no triangle.
+  var network = network_with(7, [
+    (0, 1, 0),
+    (1, 2, 0),
+    (2, 3, 0),
+    (3, 4, 0),
+    (3, 5, 28),
+    (4, 5, 0),
+    (4, 6, 0),
+    (5, 6, 0),
+    (2, 4, none),
+    (2, 6, 0),
+  ])
+  [check] = order_batch(edit network, 1).checks else panic("there's room for one check")
+  expect check == pair_of(3, 6)
+
+  network.record(check, Comparison { quality: 0.8, movement: 0 })
+  expect Review.of(network).suspects.keys() == [pair_of(3, 5)]
+  expect order_batch(edit network, 99) == Batch { checks: [pair_of(0, 2)] }
+}

@@ -27,7 +27,7 @@ pub data Counts {
   pending: Int,
 }
 
-pub type Reason = reconnect
+pub type Reason = reconnect | check
 
 pub data Order { pair: Pair, reason: Reason, chance_percent: Int }
 
@@ -40,7 +40,7 @@ pub data Lesson { name: Text, tried: Int, worked: Int }
 pub fn Report.of(network: Network, batch: Batch) -> Report {
   review = Review.of(network)
   outlook = Outlook.learn(network)
-  next = orders(batch.reconnecting, :reconnect, outlook)
+  next = orders(batch.reconnecting, :reconnect, outlook) + orders(batch.checks, :check, outlook)
   ordered_now = Set.of(next.map(order => order.pair))
   Report {
     counts: count(network, review),

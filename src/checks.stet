@@ -1,0 +1,103 @@
+// Orders extra pairs that complete a triangle around a pair that needs checking.
+import time { Date }
+import ./closure { Review, Tally }
+import ./network { Network }
+import ./outlook { Outlook }
+import ./pair { Pair, in_date_order }
+
+// One triangle checks a pair. A suspect gets a second, which either clears it or confirms it.
+const triangles_for_a_pair = 1
+const triangles_for_a_suspect = 2
+
+// Checks suspects first, then accepted pairs, and then the pending ones that are likeliest to work.
+// It leaves the rest of the budget unspent once no pair needs a check that can be made.
+pub fn order(edit network: Network, review: Review, outlook: Outlook, budget: Int) -> List<Pair> {
+  require budget >= 0
+  claim result.size <= budget
+  claim network.has_ordered(old network, result)
+
+  pending = in_date_order(network.pending()).sorted_by(pair => -outlook.chance(pair))
+  accepted = in_date_order(review.accepted.keys())
+  var supports = Supports.of(accepted, pending), batch = List<Pair>()
+  for pair in in_date_order(review.suspects.keys()) + accepted + pending {
+    invariant batch.size <= budget
+    invariant network.has_ordered(old network, batch)
+
+    if batch.size == budget { break }
+    if not needs_check(pair, review, supports) { continue }
+    options = supports.completions(pair).filter(option => network.can_order(option.added))
+    best = options.max_by(option => worth(option, review, supports, outlook)) else continue
+    network.order(best.added)
+    supports.add_pending(best.added)
+    batch.push(best.added)
+  }
+
+  batch
+}
+
+fn needs_check(pair: Pair, review: Review, supports: Supports) -> Bool {
+  tally = review.tallies.get(pair) else Tally {}
+  wanted = if review.suspects.has(pair) { triangles_for_a_suspect } else { triangles_for_a_pair }
+  tally.closed + tally.failed < wanted and not supports.awaits_triangle(pair)
+}
+
+// How many pairs a new triangle can be expected to check.
+fn worth(option: Completion, review: Review, supports: Supports, outlook: Outlook) -> F64 {
+  support_chance = if supports.pending.has(option.support) {
+    outlook.chance(option.support)
+  } else {
+    1.0
+  }
+
+  checked = if needs_check(option.support, review, supports) { 2.0 } else { 1.0 }
+  checked * support_chance * outlook.chance(option.added)
+}
+
+// The pairs that a check can lean on, which are accepted or pending. A triangle with a second
+// suspect in it wouldn't tell the two apart.
+type Supports { partners: Map<Date, Set<Date>> = Map(), pending: Set<Pair> = Set() }
+
+// The two other sides of a triangle around a pair.
+data Completion { support: Pair, added: Pair }
+
+fn Supports.of(accepted: [Pair], pending: [Pair]) -> Supports {
+  var supports = Supports {}
+  for pair in accepted { supports.add(pair) }
+  for pair in pending { supports.add_pending(pair) }
+  supports
+}
+
+fn Supports.add(edit self, pair: Pair) {
+  @partners.get_or_insert(pair.first, Set()).add(pair.second)
+  @partners.get_or_insert(pair.second, Set()).add(pair.first)
+}
+
+fn Supports.add_pending(edit self, pair: Pair) {
+  @add(pair)
+  @pending.add(pair)
+}
+
+fn Supports.has(self, pair: Pair) -> Bool {
+  @partners.get(pair.first) is some(partners) and partners.has(pair.second)
+}
+
+// Each support that shares one date with `pair`, and the side that would make them a triangle.
+fn Supports.completions(self, pair: Pair) -> List<Completion> {
+  var found = List<Completion>()
+  for (near, far) in [(pair.first, pair.second), (pair.second, pair.first)] {
+    partners = @partners.get(near) else continue
+    for third in partners {
+      if third == far { continue }
+      found.push(Completion { support: Pair.between(near, third), added: Pair.between(far, third) })
+    }
+  }
+
+  found
+}
+
+// Whether the pair will get another triangle when what's pending comes in.
+fn Supports.awaits_triangle(self, pair: Pair) -> Bool {
+  @completions(pair).any(sides => {
+    @has(sides.added) and [pair, sides.support, sides.added].any(side => @pending.has(side))
+  })
+}
