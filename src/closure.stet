@@ -1,9 +1,12 @@
 // Finds suspect pairs, by checking that the movements around each triangle add up to about zero.
+import json { Json }
 import ./network { Measurement, Network, Tolerance }
 import ./pair { Millimeters, Pair }
 
 // How a pair's triangles turned out. `worst_miss` is the furthest that one was from zero.
 pub data Tally { closed: Int = 0, failed: Int = 0, worst_miss: Millimeters = 0 }
+
+pub Tally is Json { worst_miss as "worst_miss_mm" }
 
 // Each comparison that worked is either accepted or suspect. One in no triangle has no tally.
 pub data Review { accepted: Map<Pair, Measurement>, suspects: Set<Pair>, tallies: Map<Pair, Tally> }

@@ -1,4 +1,5 @@
 // How far the ground had moved at each date.
+import json { Json }
 import time { Date }
 import ./fit
 import ./groups { Groups, is_chained }
@@ -6,6 +7,8 @@ import ./network { Measurement }
 import ./pair { Millimeters, Pair }
 
 pub data Point { date: Date, movement: Millimeters }
+
+pub Point is Json { movement as "movement_mm" }
 
 // Dates that are connected, in order, with the movement since the first of them.
 pub data Segment { points: List<Point> }

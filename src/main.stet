@@ -12,9 +12,9 @@ import ./storage
 
 // Chooses which radar dates to compare next, and reports how the ground has moved.
 type Command =
-  | init(network: cli.File)             // start a new network file
-  | run(network: cli.File, RunOptions)  // record what's new, and order the next pairs
-  | show(network: cli.File)             // print the report, and change nothing
+  | init(network: cli.File)               // start a new network file
+  | run(network: cli.File, RunOptions)    // record what's new, and order the next pairs
+  | show(network: cli.File, ShowOptions)  // print the report, and change nothing
 
 data RunOptions {
   budget: Budget,            // the most pairs that this run may order
@@ -22,6 +22,11 @@ data RunOptions {
   results: cli.File?,        // finished comparisons, as CSV: first,second,quality,movement_mm
   min_quality: MinQuality?,  // the lowest quality that works (0.3 at first, and remembered)
   tolerance: Tolerance?,     // how many mm a triangle may be off (5 at first, and remembered)
+  json: Bool,                // print the report as JSON
+}
+
+data ShowOptions {
+  json: Bool,  // print the report as JSON
 }
 
 Command is cli.Cli
@@ -52,7 +57,7 @@ fn perform(command: Command) {
   match command {
     :init(file) => storage.create(file.path()) catch e { fail storage_failure(e) }
     :run(file, options) => run(file, options)
-    :show(file) => show(file)
+    :show(file, options) => show(file, options)
   }
 }
 
@@ -74,7 +79,7 @@ fn run(file: cli.File, options: RunOptions) {
     }
   }
 
-  print(report)
+  print(report, options.json)
 }
 
 fn record_results(edit network: Network, results: Results) {
@@ -90,7 +95,7 @@ fn record_results(edit network: Network, results: Results) {
   }
 }
 
-fn show(file: cli.File) {
+fn show(file: cli.File, options: ShowOptions) {
   network = storage.load(file.path()) catch e {
     match e {
       io.Error(error) => fail storage_failure(error)
@@ -98,13 +103,12 @@ fn show(file: cli.File) {
     }
   }
 
-  print(Report.of(network, Batch {}))
+  print(Report.of(network, Batch {}), options.json)
 }
 
-fn print(report: Report) {
-  io.write_stdout(report.to_text()) catch e {
-    fail Failure.output_lost("the report is incomplete: {e}")
-  }
+fn print(report: Report, as_json: Bool) {
+  output = if as_json { report.to_json() } else { report.to_text() }
+  io.write_stdout(output) catch e { fail Failure.output_lost("the report is incomplete: {e}") }
 }
 
 fn read_dates(file: cli.File) -> List<Date> {

@@ -213,6 +213,26 @@ test "orders whose report was lost are shown as pending" with scenarios {
   })
 }
 
+test "the report can be JSON" with scenarios {
+  with_network(() => {
+    write_file("dates", "2026-04-01\n2026-04-13\n2026-04-25\n")
+    write_results(["2026-04-01,2026-04-13,0.8,-2"])
+    expect run_command("run net --budget 1 --dates dates --results results --json").stdout
+      == [
+        `{"counts":{"dates":3,"accepted":1,"unchecked":1,"suspect":0,"failed":0,"pending":1},`,
+        `"next":[{"pair":{"first":"2026-04-13","second":"2026-04-25"},`,
+        `"reason":"reconnect","chance_percent":89}],"pending":[],"suspects":[],`,
+        `"history":[{"points":[{"date":"2026-04-01","movement_mm":0.000},`,
+        `{"date":"2026-04-13","movement_mm":-2.000}]}],"unconnected":["2026-04-25"],`,
+        `"seasons":[{"name":"Mar-May","tried":1,"worked":1}],`,
+        `"gaps":[{"name":"8-14 days","tried":1,"worked":1}]}`,
+        "\n",
+      ].join("")
+    expect run_command("show net --json").stdout
+      .contains(`"next":[],"pending":[{"first":"2026-04-13","second":"2026-04-25"}]`)
+  })
+}
+
 table Concurrent | arguments: Str {
   order          | "run net --budget 2 --dates spring"
   record         | "run net --budget 1 --dates spring --results results"

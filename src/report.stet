@@ -1,4 +1,6 @@
 // What a run or `show` prints.
+import json { Json }
+import time { Date }
 import unicode
 import ./closure { Review, Tally }
 import ./history { Segment }
@@ -13,9 +15,12 @@ pub data Report {
   pending: List<Pair>,  // from earlier runs
   suspects: List<Suspect>,
   history: List<Segment>,
+  unconnected: List<Date>,  // in no accepted pair, so not even a zero is reported for them
   seasons: List<Lesson>,
   gaps: List<Lesson>,
 }
+
+pub Report is Json
 
 // `unchecked` counts the accepted pairs that are in no triangle.
 pub data Counts {
@@ -40,6 +45,7 @@ pub data Lesson { name: Text, tried: Int, worked: Int }
 pub fn Report.of(network: Network, batch: Batch) -> Report {
   review = Review.of(network)
   outlook = Outlook.learn(network)
+  segments = history.segments(network.dates.keys(), review.accepted)
   next = orders(batch.reconnecting, :reconnect, outlook) + orders(batch.checks, :check, outlook)
   ordered_now = Set.of(next.map(order => order.pair))
   Report {
@@ -48,7 +54,10 @@ pub fn Report.of(network: Network, batch: Batch) -> Report {
     pending: in_date_order(network.pending().filter(pair => not ordered_now.has(pair))),
     suspects: in_date_order(review.suspects.keys())
       .map(pair => Suspect { pair, triangles: review.tallies[pair] }),
-    history: history.segments(network.dates.keys(), review.accepted),
+    history: segments.filter(segment => segment.points.size > 1),
+    unconnected: segments
+      .filter(segment => segment.points.size == 1)
+      .map(alone => alone.points[0].date),
     seasons: Season.all.filter_map(season => lesson(outlook, :season(season), season.label)),
     gaps: Gap.all.filter_map(gap => lesson(outlook, :gap(gap), gap.label)),
   }
@@ -80,12 +89,15 @@ fn lesson(outlook: Outlook, feature: Feature, name: Str) -> Lesson? {
   Lesson { name, tried: record.tried, worked: record.worked }
 }
 
+pub fn Report.to_json(self) -> Text { json.encode(self) + "\n" }
+
 pub fn Report.to_text(self) -> Text {
   @counts.to_text()
     + orders_text(@next)
     + section("Still pending from earlier runs", @pending, [], pair => ["{pair}"])
     + suspects_text(@suspects)
-    + history_text(@history)
+    + @history.map(segment => segment_text(segment)).join("")
+    + unconnected_text(@unconnected)
     + lessons_text("Pairs that worked, by season", @seasons)
     + lessons_text("Pairs that worked, by gap", @gaps)
 }
@@ -116,20 +128,14 @@ fn suspects_text(suspects: [Suspect]) -> Text {
   })
 }
 
-fn history_text(segments: [Segment]) -> Text {
-  var text = ""
-  for segment in segments.filter(segment => segment.points.size > 1) {
-    title = "Movement since {segment.points[0].date}, in mm"
-    text += section(title, segment.points, [:left, :right], point => {
-      ["{point.date}", "{point.movement}"]
-    })
-  }
+fn segment_text(segment: Segment) -> Text {
+  title = "Movement since {segment.points[0].date}, in mm"
+  section(title, segment.points, [:left, :right], point => ["{point.date}", "{point.movement}"])
+}
 
-  alone = segments.filter(segment => segment.points.size == 1)
-  text
-    + section("Dates with no accepted pair, so their movement is unknown", alone, [], segment => {
-      ["{segment.points[0].date}"]
-    })
+fn unconnected_text(dates: [Date]) -> Text {
+  title = "Dates with no accepted pair, so their movement is unknown"
+  section(title, dates, [], date => ["{date}"])
 }
 
 fn lessons_text(title: Str, lessons: [Lesson]) -> Text {
