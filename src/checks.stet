@@ -9,17 +9,21 @@ import ./pair { Pair, in_date_order }
 const triangles_for_a_pair = 1
 const triangles_for_a_suspect = 2
 
-// Checks suspects first, then accepted pairs, and then the pending ones that are likeliest to work.
+// Checking a pending pair saves a round of waiting, but is wasted if that pair fails.
+const min_chance_to_check_early = 0.5
+
+// Checks suspects first, then accepted pairs, and then the pending ones that are likely to work.
 // It leaves the rest of the budget unspent once no pair needs a check that can be made.
 pub fn order(edit network: Network, review: Review, outlook: Outlook, budget: Int) -> List<Pair> {
   require budget >= 0
   claim result.size <= budget
   claim network.has_ordered(old network, result)
 
-  pending = in_date_order(network.pending()).sorted_by(pair => -outlook.chance(pair))
+  pending = in_date_order(network.pending())
+  promising = pending.filter(pair => outlook.chance(pair) >= min_chance_to_check_early)
   accepted = in_date_order(review.accepted.keys())
   var supports = Supports.of(accepted, pending), batch = List<Pair>()
-  for pair in in_date_order(review.suspects.keys()) + accepted + pending {
+  for pair in in_date_order(review.suspects.keys()) + accepted + promising {
     invariant batch.size <= budget
     invariant network.has_ordered(old network, batch)
 

@@ -1,5 +1,5 @@
 import ./pair { Comparison, Movement }
-import ./samples { days, pair_of }
+import ./samples { day, days, pair_of }
 
 // A network in which each listed pair has finished with that movement, or failed if it has none.
 fn network_with(images: Size, finished: [(Int, Int, Movement?)]) -> Network {
@@ -78,4 +78,20 @@ test "suspects are checked first, and just until they're cleared or confirmed" {
   network.record(check, Comparison { quality: 0.8, movement: 0 })
   expect Review.of(network).suspects.keys() == [pair_of(3, 5)]
   expect order_batch(edit network, 99) == Batch { checks: [pair_of(0, 2)] }
+}
+
+// Every pair with the last of nine images has failed, apart from the two longest, which are
+// untried.
+fn network_with_a_spoiled_image() -> Network {
+  var finished = List<(Int, Int, Movement?)>()
+  for image in 0..7 { finished.push((image, image + 1, 0)) }
+  for image in 2..8 { finished.push((image, 8, none)) }
+  network_with(9, finished)
+}
+
+test "a pair that will probably fail isn't checked before it has finished" {
+  var network = network_with_a_spoiled_image()
+  batch = order_batch(edit network, 99)
+  expect batch.reconnecting == [pair_of(1, 8)]
+  expect batch.checks.size == 4 and batch.checks.all(pair => pair.second != day(8))
 }
