@@ -29,7 +29,10 @@ pub fn order(edit network: Network, review: Review, outlook: Outlook, budget: In
 
     if batch.size == budget { break }
     if not needs_check(pair, review, supports) { continue }
-    options = supports.completions(pair).filter(option => network.can_order(option.added))
+    options = supports.completions(pair).filter(
+      option => network.can_order(option.added)
+        and outlook.is_worth_trying(option.added, network.thresholds.min_chance)
+    )
     best = options.max_by(option => worth(option, review, supports, outlook)) else continue
     network.order(best.added)
     supports.add_pending(best.added)

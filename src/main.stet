@@ -5,7 +5,7 @@ import json
 import system
 import time { Date }
 import ./input
-import ./network { MinQuality, Network, Tolerance }
+import ./network { MinQuality, Network, Percent, Tolerance }
 import ./plan { Batch, Budget }
 import ./report { Report }
 import ./storage
@@ -22,7 +22,9 @@ data RunOptions {
   results: cli.File?,        // finished comparisons, as CSV: first,second,quality,movement_mm
   min_quality: MinQuality?,  // the lowest quality that works (0.3 at first, and remembered)
   tolerance: Tolerance?,     // how many mm a triangle may be off (5 at first, and remembered)
-  json: Bool,                // print the report as JSON
+  // order no pair that's less than N% likely to work (0 at first, and remembered)
+  min_chance: Percent?,
+  json: Bool,  // print the report as JSON
 }
 
 data ShowOptions {
@@ -67,6 +69,7 @@ fn run(file: cli.File, options: RunOptions) {
   report = storage.update(file.path(), (edit network) => {
     if options.min_quality is some(quality) { network.thresholds.min_quality = quality }
     if options.tolerance is some(tolerance) { network.thresholds.tolerance = tolerance }
+    if options.min_chance is some(chance) { network.thresholds.min_chance = chance }
     for date in dates { network.add_date(date) }
     record_results(edit network, results)
     batch = plan.order_batch(edit network, options.budget)

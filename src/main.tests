@@ -213,6 +213,17 @@ test "orders whose report was lost are shown as pending" with scenarios {
   })
 }
 
+test "the lowest chance is remembered, and applies to checks too" with scenarios {
+  with_network(() => {
+    // With no results, 12 days has a chance of 82%, and 24 days 77%.
+    expect run_command("run net --budget 9 --dates spring --min-chance 83").stdout
+      .contains(" 0 pending")
+    expect run_command("run net --budget 9").stdout.contains(" 0 pending")
+    expect run_command("run net --budget 9 --min-chance 80").stdout.contains(" 3 pending")
+    expect run_command("run net --budget 9 --min-chance 0").stdout.contains(" 5 pending")
+  })
+}
+
 test "the report can be JSON" with scenarios {
   with_network(() => {
     write_file("dates", "2026-04-01\n2026-04-13\n2026-04-25\n")

@@ -7,8 +7,13 @@ pub type Progress = pending | finished(Comparison)
 
 pub type MinQuality = Fraction where 0 < it <= 1
 pub type Tolerance = Millimeters where it >= 0
+pub type Percent = Int where 0 <= it <= 100
 
-pub data Thresholds { min_quality: MinQuality = 0.3, tolerance: Tolerance = 5 }
+pub data Thresholds {
+  min_quality: MinQuality = 0.3,
+  tolerance: Tolerance = 5,
+  min_chance: Percent = 0,
+}
 
 // A comparison that worked.
 pub data Measurement { quality: MinQuality, movement: Movement }

@@ -4,7 +4,7 @@
 // its odds. The effects are fitted together, so short pairs that fail under snow count against
 // winter, and not against short gaps.
 import time { Date }
-import ./network { Network }
+import ./network { Network, Percent }
 import ./pair { Pair }
 
 // Seasons are named by their months, so that they suit either hemisphere.
@@ -124,6 +124,12 @@ pub fn Outlook.chance(self, pair: Pair) -> F64 {
   var log_odds = prior_log_odds(pair)
   for feature in features_of(pair) { log_odds += @effects.get(feature) else 0 }
   chance_from(log_odds)
+}
+
+pub fn Outlook.is_worth_trying(self, pair: Pair, min_chance: Percent) -> Bool {
+  claim if min_chance == 0 { result }
+
+  min_chance == 0 or 100 * @chance(pair) >= F64(min_chance)
 }
 
 // Returns none if no finished pair has this feature.

@@ -18,7 +18,11 @@ pub fn order_batch(edit network: Network, budget: Budget) -> Batch {
 
   // Either reconnecting took the whole budget, or there was no more of it to do.
   claim result.reconnecting.size == budget
-    or none_would_reconnect(old network, expected_links(old network) + result.reconnecting)
+    or none_would_reconnect(
+      old network,
+      Outlook.learn(old network),
+      expected_links(old network) + result.reconnecting,
+    )
 
   outlook = Outlook.learn(network)
   review = Review.of(network)

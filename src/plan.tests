@@ -95,3 +95,13 @@ test "a pair that will probably fail isn't checked before it has finished" {
   expect batch.reconnecting == [pair_of(1, 8)]
   expect batch.checks.size == 4 and batch.checks.all(pair => pair.second != day(8))
 }
+
+test "a hopeless date keeps its priority, unless the team sets a lowest chance" {
+  var strict = network_with_a_spoiled_image()
+  expect order_batch(edit strict, 1) == Batch { reconnecting: [pair_of(1, 8)] }
+
+  var thrifty = network_with_a_spoiled_image()
+  thrifty.thresholds.min_chance = 50
+  batch = order_batch(edit thrifty, 1)
+  expect batch.reconnecting.is_empty() and batch.checks.size == 1
+}

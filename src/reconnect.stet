@@ -10,10 +10,13 @@ pub spec fn each_reconnects(links: [Pair], batch: [Pair]) -> Bool {
   every at, pair in batch { not is_chained(links + batch[..at], pair.first, pair.second) }
 }
 
-// Whether no pair that could still be ordered would join dates that `links` leave separated.
-pub spec fn none_would_reconnect(network: Network, links: [Pair]) -> Bool {
+// Whether no pair that's still open to order, and worth trying, would join dates that `links` leave
+// separated.
+pub spec fn none_would_reconnect(network: Network, outlook: Outlook, links: [Pair]) -> Bool {
   every pair: Pair {
-    if network.can_order(pair) { is_chained(links, pair.first, pair.second) }
+    if network.can_order(pair) and outlook.is_worth_trying(pair, network.thresholds.min_chance) {
+      is_chained(links, pair.first, pair.second)
+    }
   }
 }
 
@@ -24,11 +27,22 @@ pub fn order(edit network: Network, links: [Pair], outlook: Outlook, budget: Int
   claim result.size <= budget
   claim network.has_ordered(old network, result)
   claim each_reconnects(links, result)
-  claim result.size == budget or none_would_reconnect(old network, links + result)
+  claim result.size == budget or none_would_reconnect(old network, outlook, links + result)
 
   if budget == 0 { return [] }
   var groups = Groups.of(links), batch = List<Pair>()
-  ranked = likeliest_first(pairs_between_groups(network, groups), outlook)
+  min_chance = network.thresholds.min_chance
+  candidates =
+    pairs_between_groups(network, groups).filter(pair => outlook.is_worth_trying(pair, min_chance))
+  ranked = likeliest_first(candidates, outlook)
+
+  // No pair that would reconnect is missing from the ranking.
+  prove every pair: Pair {
+    if network.can_order(pair) and outlook.is_worth_trying(pair, min_chance) {
+      ranked.has(pair) or is_chained(links, pair.first, pair.second)
+    }
+  }
+
   for at, pair in ranked {
     invariant batch.size < budget
     invariant network.has_ordered(old network, batch)
