@@ -37,6 +37,18 @@ pub spec fn fails_to_close(
 }
 
 pub fn Review.of(network: Network) -> Review {
+  claim every pair: Pair {
+    result.accepted.has(pair)
+      == (not result.suspects.has(pair)
+        and network.pairs.get(pair) is some(:finished(comparison))
+        and comparison.quality >= network.thresholds.min_quality
+        and comparison.movement is not none)
+  }
+
+  claim every triangle: Triangle {
+    not fails_to_close(triangle, result.accepted, network.thresholds.tolerance)
+  }
+
   review(network.measurements(), network.thresholds.tolerance)
 }
 

@@ -64,6 +64,9 @@ fn perform(command: Command) {
 }
 
 fn run(file: cli.File, options: RunOptions) {
+  // An order that was printed but not saved would be ordered again.
+  claim before print(_, _) { storage.update returned _ }
+
   dates = if options.dates is some(named) { read_dates(named) } else { List<Date>() }
   results = if options.results is some(named) { read_results(named) } else { Results {} }
   report = storage.update(file.path(), (edit network) => {

@@ -1,7 +1,7 @@
 // Decides what a run orders.
 import ./checks
 import ./closure { Review }
-import ./network { Network }
+import ./network { Network, Progress }
 import ./outlook { Outlook }
 import ./pair { Pair }
 import ./reconnect { each_reconnects, none_would_reconnect }
@@ -37,5 +37,10 @@ pub fn order_batch(edit network: Network, budget: Budget) -> Batch {
 // A pending pair is expected to work. If it weren't, one gap would use up every batch until its
 // first result came in.
 fn expected_links(network: Network) -> List<Pair> {
+  claim every pair: Pair {
+    result.has(pair)
+      == (Review.of(network).accepted.has(pair) or network.pairs.get(pair) == Progress.pending)
+  }
+
   Review.of(network).accepted.keys() + network.pending()
 }

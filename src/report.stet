@@ -3,6 +3,7 @@ import json { Json }
 import time { Date }
 import unicode
 import ./closure { Review, Tally }
+import ./groups { is_chained }
 import ./history { Segment }
 import ./network { Network }
 import ./outlook { Feature, Gap, Outlook, Season }
@@ -43,6 +44,13 @@ pub data Lesson { name: Text, tried: Int, worked: Int }
 
 // `network` is as it was saved, with `batch` pending.
 pub fn Report.of(network: Network, batch: Batch) -> Report {
+  claim result.next.map(order => order.pair) == batch.reconnecting + batch.checks
+  claim every segment in result.history {
+    every a in segment.points, b in segment.points {
+      is_chained(Review.of(network).accepted.keys(), a.date, b.date)
+    }
+  }
+
   review = Review.of(network)
   outlook = Outlook.learn(network)
   segments = history.segments(network.dates.keys(), review.accepted)
@@ -77,6 +85,8 @@ fn count(network: Network, review: Review) -> Counts {
 }
 
 fn orders(pairs: [Pair], reason: Reason, outlook: Outlook) -> List<Order> {
+  claim result.map(order => order.pair) == pairs
+
   pairs.map(pair => {
     chance_percent =
       (100 * outlook.chance(pair)).round().to_int() else panic("a chance is from 0 to 1")

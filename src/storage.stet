@@ -10,6 +10,8 @@ pub fn load(path: Path) -> Network { json.decode_saved<Network>(io.read(path)) }
 
 // Saves all of the change, or none of it. Runs that share a file take turns.
 pub fn update<R: Owned, E>(path: Path, change: readonly fn(edit Network) -> R fails E) -> R {
+  claim if succeeds { io.update returned _ }
+
   var answer: R? = none
   io.update(path, contents => {
     var network = json.decode_saved<Network>(contents else fail io.error(path, :missing))
