@@ -23,20 +23,26 @@ pub fn order(edit network: Network, review: Review, outlook: Outlook, budget: In
   promising = pending.filter(pair => outlook.chance(pair) >= min_chance_to_check_early)
   accepted = in_date_order(review.accepted.keys())
   var supports = Supports.of(accepted, pending), batch = List<Pair>()
-  for pair in in_date_order(review.suspects.keys()) + accepted + promising {
+  suspects = in_date_order(review.suspects.keys())
+  var unchecked =
+    Set.of((suspects + accepted + pending).filter(pair => needs_check(pair, review, supports)))
+  for pair in suspects + accepted + promising {
     invariant batch.size <= budget
     invariant network.has_ordered(old network, batch)
 
     if batch.size == budget { break }
-    if not needs_check(pair, review, supports) { continue }
+    if not unchecked.has(pair) { continue }
     options = supports.completions(pair).filter(
       option => network.can_order(option.added)
         and outlook.is_worth_trying(option.added, network.thresholds.min_chance)
     )
-    best = options.max_by(option => worth(option, review, supports, outlook)) else continue
+    best = options.max_by(option => worth(option, unchecked, supports, outlook)) else continue
     network.order(best.added)
     supports.add_pending(best.added)
     batch.push(best.added)
+
+    // The new pair may complete other triangles than the one that it was chosen for.
+    for sides in supports.completions(best.added) { unchecked.swap_remove(sides.added) }
   }
 
   batch
@@ -49,14 +55,14 @@ fn needs_check(pair: Pair, review: Review, supports: Supports) -> Bool {
 }
 
 // How many pairs a new triangle can be expected to check.
-fn worth(option: Completion, review: Review, supports: Supports, outlook: Outlook) -> F64 {
+fn worth(option: Completion, unchecked: Set<Pair>, supports: Supports, outlook: Outlook) -> F64 {
   support_chance = if supports.pending.has(option.support) {
     outlook.chance(option.support)
   } else {
     1.0
   }
 
-  checked = if needs_check(option.support, review, supports) { 2.0 } else { 1.0 }
+  checked = if unchecked.has(option.support) { 2.0 } else { 1.0 }
   checked * support_chance * outlook.chance(option.added)
 }
 
