@@ -1,0 +1,103 @@
+#!/usr/bin/env python3
+"""Runs the built program against a made-up site, and on a large archive."""
+import datetime
+import json
+import math
+import os
+import random
+import subprocess
+
+START = datetime.date(2020, 4, 1)
+SINKING_MM_A_DAY = 0.1
+CYCLE_MM = 28
+
+
+def run(network, budget, dates, results, *options):
+    with open("dates", "w") as file:
+        file.writelines(f"{date}\n" for date in dates)
+    with open("results", "w") as file:
+        file.write("first,second,quality,movement_mm\n")
+        file.writelines(",".join(map(str, row)) + "\n" for row in results)
+    arguments = ["--budget", str(budget), "--dates", "dates", "--results", "results", "--json"]
+    report = json.loads(pairnet("run", network, *arguments, *options))
+    assert len(report["next"]) <= budget
+    return report
+
+
+def pairnet(*arguments):
+    return subprocess.check_output([os.environ["PROGRAM"], *arguments])
+
+
+def pairs_in(entries):
+    parse = datetime.date.fromisoformat
+    return [(parse(entry["pair"]["first"]), parse(entry["pair"]["second"])) for entry in entries]
+
+
+def worst_error(segment):
+    days = [datetime.date.fromisoformat(point["date"]).toordinal() for point in segment["points"]]
+    return max(
+        abs(point["movement_mm"] + SINKING_MM_A_DAY * (day - days[0]))
+        for day, point in zip(days, segment["points"])
+    )
+
+
+def is_snowy(date):
+    return date.month in (12, 1, 2)
+
+
+def compare(first, second, is_wrong, rng):
+    """Snow spoils every pair, and July's vegetation spoils the longer ones."""
+    gap = (second - first).days
+    quality = 0.85 * math.exp(-gap / (50 if 7 in (first.month, second.month) else 300))
+    if is_snowy(first) or is_snowy(second):
+        return first, second, 0.1, "NaN"
+    movement = -SINKING_MM_A_DAY * gap + rng.uniform(-1, 1) + (CYCLE_MM if is_wrong else 0)
+    return first, second, quality, movement
+
+
+def five_years_of_images():
+    """One image arrives every 12 days, and every 25th comparison is off by a cycle."""
+    rng = random.Random(1)
+    dates = [START + datetime.timedelta(12 * image) for image in range(150)]
+    pairnet("init", "site")
+    ordered, wrong, results = [], set(), []
+    for date in dates:
+        report = run("site", 6, [date], results, "--min-chance", "10")
+        results = []
+        for pair in pairs_in(report["next"]):
+            assert pair not in ordered, f"{pair} was ordered twice"
+            ordered.append(pair)
+            results.append(compare(*pair, len(ordered) % 25 == 0, rng))
+            if len(ordered) % 25 == 0 and results[-1][2] >= 0.3:
+                wrong.add(pair)
+
+    [segment] = report["history"]
+    assert report["unconnected"] == [str(date) for date in dates if is_snowy(date)]
+    assert wrong and wrong <= set(pairs_in(report["suspects"]))
+    assert worst_error(segment) < CYCLE_MM / 2
+    late_winter_orders = [pair for pair in ordered if is_snowy(pair[1]) and pair[1].year >= 2023]
+    assert len(late_winter_orders) < 10, "it should have learned that winter doesn't work"
+
+
+def ten_years_of_daily_images():
+    dates = [START + datetime.timedelta(day) for day in range(3650)]
+    pairnet("init", "archive")
+    pairs = pairs_in(run("archive", 1_000_000, dates, [])["next"])
+    pairs += [(first, second) for gap in (6, 12, 24) for first, second in zip(dates, dates[gap:])]
+    results = [(a, b, 0.8, -SINKING_MM_A_DAY * (b - a).days) for a, b in pairs]
+    [segment] = run("archive", 100, [], results)["history"]
+    assert len(segment["points"]) == len(dates) and worst_error(segment) < 0.001
+
+
+def archive_with_one_reference_date():
+    """Every pair needs a check, and any other pair could support it."""
+    dates = [START + datetime.timedelta(day) for day in range(2001)]
+    pairnet("init", "star")
+    report = run("star", 1_000_000, dates, [(START, date, 0.8, 0) for date in dates[1:]])
+    checked = [date for pair in pairs_in(report["next"]) for date in pair]
+    assert sorted(checked) == dates[1:]
+
+
+five_years_of_images()
+ten_years_of_daily_images()
+archive_with_one_reference_date()
