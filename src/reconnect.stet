@@ -32,9 +32,9 @@ pub fn order(edit network: Network, links: [Pair], outlook: Outlook, budget: Int
   if budget == 0 { return [] }
   var groups = Groups.of(links), batch = List<Pair>()
   min_chance = network.thresholds.min_chance
-  candidates =
-    pairs_between_groups(network, groups).filter(pair => outlook.is_worth_trying(pair, min_chance))
-  ranked = likeliest_first(candidates, outlook)
+  var ranked = pairs_between_groups(network, groups)
+  ranked.retain(pair => outlook.is_worth_trying(pair, min_chance))
+  ranked.sort_by(pair => -outlook.chance(pair))
 
   // No pair that would reconnect is missing from the ranking.
   prove every pair: Pair {
@@ -96,13 +96,4 @@ fn pairs_from(first: Date, dates: [Date]) -> List<Pair> {
   }
 
   dates.filter(second => first < second).map(second => Pair { first, second })
-}
-
-// Pairs that tie stay in their order.
-fn likeliest_first(pairs: [Pair], outlook: Outlook) -> List<Pair> {
-  claim every pair: Pair { result.has(pair) == pairs.has(pair) }
-
-  var rated = pairs.map(pair => (outlook.chance(pair), pair))
-  rated.sort_by(((chance, _)) => -chance)
-  rated.map(((_, pair)) => pair)
 }
