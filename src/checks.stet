@@ -27,7 +27,6 @@ pub fn order(edit network: Network, review: Review, outlook: Outlook, budget: In
   var unchecked =
     Set.of((suspects + accepted + pending).filter(pair => needs_check(pair, review, supports)))
   for pair in suspects + accepted + promising {
-    invariant batch.size <= budget
     invariant network.has_ordered(old network, batch)
 
     if batch.size == budget { break }

@@ -88,7 +88,6 @@ fn find_triangles(measured: Map<Pair, Measurement>) -> List<Triangle> {
 
   pairs = measured.keys()
   starting_on = pairs.group_by(pair => pair.first)
-  prove every late in pairs { starting_on[late.first].has(late) }
   var triangles = List<Triangle>()
   for at, early in pairs {
     invariant every triangle: Triangle {

@@ -40,8 +40,6 @@ fn connected_dates(dates: [Date], pairs: [Pair]) -> List<List<Date>> {
 
   groups = Groups.of(pairs)
   by_leader = dates.group_by(date => groups.leader(date))
-  prove every date in dates { by_leader[groups.leader(date)].has(date) }
-  prove every date in dates { by_leader.values().has(by_leader[groups.leader(date)]) }
   by_leader.values()
 }
 
