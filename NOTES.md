@@ -21,3 +21,21 @@
 5. The movement history never uses all three pairs of a triangle that doesn't add up.
 6. No date, order or result is ever forgotten, and a result never changes. A run is saved whole or
    not at all.
+
+## Other rules that a user would notice
+- `init` never replaces a file, and `run` never starts one, so a mistyped name can't reorder work.
+- A date or an identical result may be given again. A different result for a finished pair is
+  refused, so a reprocessed pair can't replace the first attempt.
+- A result is taken for a pair that was never ordered, so that an archive can be loaded. Both of its
+  dates have to be known, or given in the same run, and the earlier one has to come first.
+- Dates may arrive in any order, including ones that are older than the rest.
+- A pending pair stays pending until it has a result. Repeating a run orders a further batch.
+- Movement is rounded to 0.001 mm, and quality to six places. A movement of more than a kilometer is
+  refused, as a "no data" marker or a mistake in the units.
+- A quality that equals the minimum works, and a triangle that's off by just the tolerance closes.
+- Changing a threshold judges all earlier results again.
+- For learning, a suspect pair counts as having worked. A pair counts in the season of each of its
+  dates.
+- A pair is checked until it's in one triangle, and a suspect until it's in two. A pending pair is
+  checked only if it's at least 50% likely to work. A check is always one new pair, so a pair that
+  would need two more to make a triangle stays unchecked.

@@ -1,4 +1,111 @@
 # pairnet
 
-Chooses which satellite radar dates to compare as new images arrive, and reports how the ground has
-moved. SPEC.md describes it.
+Chooses which satellite radar dates to compare as new images arrive. Each run takes new dates and
+finished comparisons, and prints the next pairs to process, the suspect pairs and the ground's
+movement history. One network file, for one site, remembers everything between runs.
+
+Build it with `stet build`, and put tmp/main on your PATH as `pairnet`.
+
+## An example
+
+```sh
+printf '%s\n' 2026-04-01 2026-04-13 2026-04-25 2026-05-07 2026-05-19 > dates.txt
+pairnet init site.json
+pairnet run site.json --budget 6 --dates dates.txt
+
+# That ordered six pairs. Once they've been processed:
+cat > results.csv <<'END'
+first,second,quality,movement_mm
+2026-04-01,2026-04-13,0.82,-2.1
+2026-04-13,2026-04-25,0.77,-1.8
+2026-04-01,2026-04-25,0.64,-4.2
+2026-04-25,2026-05-07,0.71,-2.0
+2026-05-07,2026-05-19,0.74,-2.3
+2026-04-25,2026-05-19,0.58,23.6
+END
+pairnet run site.json --budget 3 --results results.csv
+```
+
+The second run finds that the last three pairs don't add up, and orders others to reach May:
+
+```text
+5 dates. Pairs: 3 accepted (0 unchecked), 3 suspect, 0 failed, 3 pending.
+
+Next pairs to process:
+  2026-04-13 2026-05-07  24 days  reconnect  94% likely to work
+  2026-04-13 2026-05-19  36 days  reconnect  91% likely to work
+  2026-04-01 2026-05-07  36 days  check      91% likely to work
+
+Suspect pairs:
+  2026-04-25 2026-05-07  off in 1 of 1 triangle, by up to 27.900 mm
+  2026-04-25 2026-05-19  off in 1 of 1 triangle, by up to 27.900 mm
+  2026-05-07 2026-05-19  off in 1 of 1 triangle, by up to 27.900 mm
+
+Movement since 2026-04-01, in mm:
+  2026-04-01   0.000
+  2026-04-13  -2.190
+  2026-04-25  -4.085
+
+Dates with no accepted pair, so their movement is unknown:
+  2026-05-07
+  2026-05-19
+
+Pairs that worked, by season:
+  Mar-May  6 of 6
+
+Pairs that worked, by gap:
+  8-14 days   4 of 4
+  15-30 days  2 of 2
+```
+
+`pairnet show site.json` prints the report, with every pending pair, and orders nothing. Both `run`
+and `show` take `--json`.
+
+In the results, quality is from 0 to 1, and movement is from the first date to the second. For a
+comparison that failed or was lost, leave the movement empty, or write NaN.
+
+| Option of `run` | At first | Meaning. Each is remembered until you change it |
+|-|-|-|
+| `--min-quality` | 0.3 | A comparison below this has failed |
+| `--tolerance` | 5 | How many mm a triangle may be from zero |
+| `--min-chance` | 0 | No pair is ordered that's less likely to work than this percentage |
+
+**If your site has snow, try `--min-chance 10`.** Without it, dates that can never connect keep
+their priority, and retrying them can leave no budget for checks.
+
+It exits with 1 if the network file can't be read or saved, and with 2 for bad input, in which case
+nothing changes. 3 means that the report couldn't be printed. The run was saved, so use `show`.
+
+## How it decides
+
+- **Suspects.** In a triangle that doesn't add up, the suspect is the pair that fails the largest
+  share of its triangles, along with any that tie. Later results can clear it. A pair that worked
+  and isn't suspect is *accepted*. It's *unchecked* if it's in no triangle. An error can't be seen
+  there, or where two errors cancel in a triangle.
+- **History.** Each connected group of dates is fitted by least squares, weighted by quality, and
+  starts from zero at its own first date.
+- **Learning.** A pair's chance comes from how earlier pairs did that share its seasons, months, gap
+  or images. With nothing to go by, shorter gaps come first.
+- **Orders.** First come the likeliest pairs that join separated dates. Then come pairs that
+  complete a triangle around a suspect, an unchecked pair or a promising pending one. Any budget
+  that's left isn't spent.
+
+## What's proved
+
+- Any two dates in one movement history are joined by a chain of accepted pairs.
+- A batch has no finished or pending pair, has none twice, and never exceeds its budget.
+- A batch has checks, or spare budget, only if no untried pair would join dates that are still
+  separated. Pending pairs count as joining their dates, and pairs below `--min-chance` are left out.
+- No triangle of accepted pairs is off by more than the tolerance, and every suspect is in a
+  triangle that is.
+- No change to a network forgets a date or a pair, or alters a result.
+- A run prints its report only after its save has succeeded.
+
+These are about the values in the report and the network. Reading the input, and writing the report
+and the file, are only tested. So are the movement figures, the chances, the choice of which pair to
+blame or to order, and that a run is saved whole despite a crash or another run at the same time.
+
+## Size
+
+A first run on 600 dates takes 0.1 s. It weighs every possible pair, so 3,650 dates take about 2 s
+and 0.5 GB, and 10,000 take 17 s and 4 GB. With 3,650 dates and 36,000 results, a run takes about 1 s.
