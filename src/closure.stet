@@ -49,6 +49,13 @@ pub fn Review.of(network: Network) -> Review {
     not fails_to_close(triangle, result.accepted, network.thresholds.tolerance)
   }
 
+  claim every pair in result.suspects {
+    any triangle: Triangle {
+      triangle.has_side(pair)
+        and fails_to_close(triangle, network.measurements(), network.thresholds.tolerance)
+    }
+  }
+
   review(network.measurements(), network.thresholds.tolerance)
 }
 

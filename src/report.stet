@@ -45,6 +45,8 @@ pub data Lesson { name: Text, tried: Int, worked: Int }
 // `network` is as it was saved, with `batch` pending.
 pub fn Report.of(network: Network, batch: Batch) -> Report {
   claim result.next.map(order => order.pair) == batch.reconnecting + batch.checks
+  claim result.suspects.map(suspect => suspect.pair)
+    == in_date_order(Review.of(network).suspects.keys())
   claim every segment in result.history {
     every a in segment.points, b in segment.points {
       is_chained(Review.of(network).accepted.keys(), a.date, b.date)
