@@ -24,6 +24,9 @@
 
 ## Other rules that a user would notice
 - `init` never replaces a file, and `run` never starts one, so a mistyped name can't reorder work.
+- A network file that has lost its pairs, its dates or a threshold is refused as damaged, and left
+  as it is. The file has no checksum, so an edit that leaves a valid network isn't noticed. That
+  includes deleting one pair, or one movement, which makes its pair count as failed.
 - A date or an identical result may be given again. A different result for a finished pair is
   refused, so a reprocessed pair can't replace the first attempt.
 - A result is taken for a pair that was never ordered, so that an archive can be loaded. Both of its

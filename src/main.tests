@@ -39,12 +39,35 @@ test "a network is never replaced, or started by a mistyped name" with scenarios
   })
 }
 
+// Both commands have to refuse the file `net`, and leave it as it is.
+fn expect_damaged(contents: Str, problem: Str) {
+  write_file("net", contents)
+  expect run_command(each("run net --budget 9 --dates spring", "show net"))
+    == refusal(1, "net isn't a network file, or is damaged: {problem}")
+  expect read_file("net") == contents
+}
+
 test "a damaged network file is left as it is" with scenarios {
   with_network(() => {
-    write_file("net", `{"dates":[`)
-    outcome = run_command("run net --budget 0 --dates spring")
-    expect outcome.exit_code == 1 and outcome.stderr.contains("is damaged")
-    expect read_file("net") == `{"dates":[`
+    expect_damaged(`{"dates":[`, "must be JSON, but ends too soon")
+    expect_damaged(`{}`, `"thresholds": is needed`)
+  })
+}
+
+// The fields come from a real save, so one that's added later is tried too.
+test "a network file that has lost a field is refused" with scenarios {
+  with_network(() => {
+    write_results(["2026-04-01,2026-04-13,0.8,-2"])
+    expect run_command("run net --budget 1 --dates spring --results results").exit_code == 0
+    saved = json.parse(read_file("net") else panic("it was just saved"))
+    var paths = List<List<Text>>()
+    for field in saved.root().entries() { paths.push([field.name]) }
+    for field in saved.at("thresholds").entries() { paths.push(["thresholds", field.name]) }
+
+    path = each(paths)
+    var damaged = saved.root().tree()
+    expect damaged.remove_at(path.map(name => name[..])) is not none
+    expect_damaged(damaged.json(), "\"{path.join(".")}\": is needed")
   })
 }
 

@@ -1,12 +1,12 @@
 // Keeps a network in a JSON file.
 import io
-import json
+import json { Json, RawJson }
 import ./network { Network }
 
 // Fails if the file exists, since replacing it would forget what has been ordered.
 pub fn create(path: Path) { io.save_new(path, encode(Network.new())) }
 
-pub fn load(path: Path) -> Network { json.decode_saved<Network>(io.read(path)) }
+pub fn load(path: Path) -> Network { decode(io.read(path)) }
 
 // Saves all of the change, or none of it. Runs that share a file take turns.
 pub fn update<R: Owned, E>(path: Path, change: readonly fn(edit Network) -> R fails E) -> R {
@@ -14,7 +14,7 @@ pub fn update<R: Owned, E>(path: Path, change: readonly fn(edit Network) -> R fa
 
   var answer: R? = none
   io.update(path, contents => {
-    var network = json.decode_saved<Network>(contents else fail io.error(path, :missing))
+    var network = decode(contents else fail io.error(path, :missing))
     answer = change(edit network)
     encode(network)
   })
@@ -23,3 +23,13 @@ pub fn update<R: Owned, E>(path: Path, change: readonly fn(edit Network) -> R fa
 }
 
 fn encode(network: Network) -> List<u8> { concat([json.encode(network), "\n"]) }
+
+// Every save has written all of these fields, so a file that lacks one is damaged. Reading it as a
+// Network alone would put a default in that field's place, such as no pairs at all.
+data RequiredFields is Json { thresholds: RequiredThresholds, dates: RawJson, pairs: RawJson }
+data RequiredThresholds { min_quality: RawJson, tolerance: RawJson, min_chance: RawJson }
+
+fn decode(contents: [u8]) -> Network {
+  _ = json.decode<RequiredFields>(contents)
+  json.decode_saved<Network>(contents)
+}

@@ -1,0 +1,47 @@
+import ./network { Progress, Thresholds }
+import ./pair { Comparison }
+import ./samples { days, pair_of }
+
+const thresholds = `"thresholds":{"min_quality":0.400000,"tolerance":7.500,"min_chance":10}`
+const dates = `"dates":["2026-01-01","2026-01-13","2026-01-25"]`
+const worked = `[{"first":"2026-01-01","second":"2026-01-13"},{"finished":{"quality":0.800000,"movement":-2.000}}]`
+const failed = `[{"first":"2026-01-13","second":"2026-01-25"},{"finished":{"quality":0.100000}}]`
+const pending = `[{"first":"2026-01-01","second":"2026-01-25"},"pending"]`
+
+fn file_with(fields: [Str]) -> Text { "\{{fields.join(",")}}\n" }
+
+fn pairs(entries: [Str]) -> Text { "\"pairs\":[{entries.join(",")}]" }
+
+test "a file that the first version saved is read, and written back the same" {
+  saved = file_with([thresholds, dates, pairs([worked, failed, pending])])
+  network = decode(saved)
+  expect network.thresholds == Thresholds { min_quality: 0.4, tolerance: 7.5, min_chance: 10 }
+  expect network.dates == Set.of(days(3))
+  expect network.pairs == Map.of_pairs([
+    (pair_of(0, 1), Progress.finished(Comparison { quality: 0.8, movement: -2 })),
+    (pair_of(1, 2), Progress.finished(Comparison { quality: 0.1, movement: none })),
+    (pair_of(0, 2), Progress.pending),
+  ])
+  expect encode(network) == saved.bytes
+}
+
+test "a file is refused if reading it would drop or make up something" {
+  expect decode(
+    each(
+      file_with([thresholds, dates, `"pairs":null`]),
+      file_with([thresholds, `"dates":null`, pairs([])]),
+      file_with([`"thresholds":null`, dates, pairs([])]),
+      file_with([thresholds, dates, pairs([worked]), pairs([])]),
+      file_with([thresholds, dates, pairs([worked, worked.replace("-2.000", "-3.000")])]),
+      file_with([thresholds, dates, pairs([worked.replace(`"quality":0.800000,`, "")])]),
+      file_with([thresholds, dates, pairs([worked.replace("movement", "movment")])]),
+      file_with([thresholds, `"dates":[]`, pairs([worked])]),
+      file_with([thresholds, dates, pairs([]), `"from_a_newer_version":1`]),
+    )
+  ) fails json.Error { .. }
+}
+
+test "a file that was cut short is refused" {
+  saved = file_with([thresholds, dates, pairs([worked, failed, pending])]).trim()
+  for size in 0..saved.size { expect decode(saved[..size]) fails json.Error { .. } }
+}
