@@ -45,6 +45,8 @@ pub fn Review.of(network: Network) -> Review {
         and comparison.movement is not none)
   }
 
+  // The next claim is about these movements, so none may be adjusted to make a triangle close.
+  claim every pair, measured in result.accepted { network.has_recorded(pair, measured) }
   claim every triangle: Triangle {
     not fails_to_close(triangle, result.accepted, network.thresholds.tolerance)
   }

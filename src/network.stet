@@ -21,7 +21,9 @@ pub data Measurement { quality: MinQuality, movement: Movement }
 pub fn Thresholds.measurement(self, comparison: Comparison) -> Measurement? {
   claim (result is not none)
     == (comparison.quality >= @min_quality and comparison.movement is not none)
-  claim if result is some(measured) { comparison.movement == measured.movement }
+  claim if result is some(measured) {
+    comparison.movement == measured.movement and comparison.quality == measured.quality
+  }
 
   if comparison.quality < @min_quality { return none }
   Measurement { quality: comparison.quality, movement: try comparison.movement }
@@ -111,6 +113,19 @@ pub fn Network.measurements(self) -> Map<Pair, Measurement> {
 }
 
 pub fn Network.measurement(self, pair: Pair) -> Measurement? {
+  claim (result is not none)
+    == (@pairs.get(pair) is some(:finished(recorded))
+      and recorded.quality >= @thresholds.min_quality
+      and recorded.movement is not none)
+  claim if result is some(measured) { @has_recorded(pair, measured) }
+
   some(:finished(comparison)) = @pairs.get(pair) else return none
   @thresholds.measurement(comparison)
+}
+
+// Whether the pair has finished, with just this quality and movement.
+pub spec fn Network.has_recorded(self, pair: Pair, measured: Measurement) -> Bool {
+  @pairs.get(pair) is some(:finished(recorded))
+    and recorded.quality == measured.quality
+    and recorded.movement == measured.movement
 }
