@@ -17,6 +17,28 @@ pub proof fn no_chain_crosses_a_break(pairs: [Pair], day: Date, a: Date, b: Date
   claim if is_chained(pairs, a, b) { (a < day) == (b < day) }
 }
 
+pub spec fn is_in_a_pair(date: Date, pairs: [Pair]) -> Bool {
+  any pair in pairs { pair.first == date or pair.second == date }
+}
+
+proof fn no_date_is_apart_from_itself(pairs: [Pair], date: Date) {
+  claim is_chained(pairs, date, date)
+}
+
+pub proof fn a_pair_is_a_chain(pairs: [Pair], pair: Pair) {
+  require pairs.has(pair)
+  claim is_chained(pairs, pair.first, pair.second) and is_chained(pairs, pair.second, pair.first)
+
+  rest = pairs[..pairs.size - 1]
+  no_date_is_apart_from_itself(rest, pair.first)
+  no_date_is_apart_from_itself(rest, pair.second)
+  if rest.has(pair) { a_pair_is_a_chain(rest, pair) }
+}
+
+pub proof fn no_chain_leaves_an_unpaired_date(pairs: [Pair], a: Date, b: Date) {
+  claim if is_chained(pairs, a, b) and a != b { is_in_a_pair(a, pairs) and is_in_a_pair(b, pairs) }
+}
+
 // One date of each group is its leader. A date that isn't in the map leads its own group.
 pub type Groups { leaders: Map<Date, Date> }
   claim every _, leader in @leaders { not @leaders.has(leader) }

@@ -3,8 +3,8 @@ import json { Json }
 import time { Date }
 import unicode
 import ./closure { Review, Tally }
-import ./groups { is_chained }
-import ./history { Segment }
+import ./groups { is_chained, is_in_a_pair }
+import ./history { History, Segment }
 import ./network { Network }
 import ./outlook { Feature, Gap, Outlook, Season }
 import ./pair { Pair, in_date_order }
@@ -53,9 +53,25 @@ pub fn Report.of(network: Network, batch: Batch) -> Report {
     }
   }
 
+  // The history is whole. With no date in two segments, each chain of pairs stays in one.
+  claim every pair, _ in Review.of(network).accepted {
+    any segment in result.history { segment.has(pair.first) and segment.has(pair.second) }
+  }
+
+  claim history.are_apart(result.history)
+  claim every segment in result.history {
+    segment.points.size > 1
+      and segment.is_group(network.dates.keys(), Review.of(network).accepted.keys())
+  }
+
+  claim every date: Date {
+    result.unconnected.has(date)
+      == (network.dates.has(date) and not is_in_a_pair(date, Review.of(network).accepted.keys()))
+  }
+
   review = Review.of(network)
   outlook = Outlook.learn(network)
-  segments = history.segments(network.dates.keys(), review.accepted)
+  movement = History.of(network.dates.keys(), review.accepted)
   next = orders(batch.reconnecting, :reconnect, outlook) + orders(batch.checks, :check, outlook)
   ordered_now = Set.of(next.map(order => order.pair))
   Report {
@@ -64,10 +80,8 @@ pub fn Report.of(network: Network, batch: Batch) -> Report {
     pending: in_date_order(network.pending().filter(pair => not ordered_now.has(pair))),
     suspects: in_date_order(review.suspects.keys())
       .map(pair => Suspect { pair, triangles: review.tallies[pair] }),
-    history: segments.filter(segment => segment.points.size > 1),
-    unconnected: segments
-      .filter(segment => segment.points.size == 1)
-      .map(alone => alone.points[0].date),
+    history: movement.segments,
+    unconnected: movement.unconnected,
     seasons: Season.all.filter_map(season => lesson(outlook, :season(season), season.label)),
     gaps: Gap.all.filter_map(gap => lesson(outlook, :gap(gap), gap.label)),
   }
