@@ -18,6 +18,7 @@ pub fn order(edit network: Network, review: Review, outlook: Outlook, budget: In
   require budget >= 0
   claim result.size <= budget
   claim network.has_ordered(old network, result)
+  claim every pair in result { outlook.is_worth_trying(pair, network.thresholds.min_chance) }
 
   pending = in_date_order(network.pending())
   promising = pending.filter(pair => outlook.chance(pair) >= min_chance_to_check_early)
@@ -28,6 +29,9 @@ pub fn order(edit network: Network, review: Review, outlook: Outlook, budget: In
     Set.of((suspects + accepted + pending).filter(pair => needs_check(pair, review, supports)))
   for pair in suspects + accepted + promising {
     invariant network.has_ordered(old network, batch)
+    invariant every done in batch {
+      outlook.is_worth_trying(done, (old network).thresholds.min_chance)
+    }
 
     if batch.size == budget { break }
     if not unchecked.has(pair) { continue }

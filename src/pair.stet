@@ -20,6 +20,8 @@ pub fn Pair.between(a: Date, b: Date) -> Pair {
 pub fn Pair.gap_days(self) -> Int { time.days_between(@first, @second) }
 
 pub fn in_date_order(pairs: [Pair]) -> List<Pair> {
+  claim is_permutation(result, pairs)
+
   pairs.sorted_by(pair => (pair.first, pair.second))
 }
 

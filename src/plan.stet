@@ -14,6 +14,10 @@ pub data Batch { reconnecting: List<Pair> = [], checks: List<Pair> = [] }
 pub fn order_batch(edit network: Network, budget: Budget) -> Batch {
   claim result.reconnecting.size + result.checks.size <= budget
   claim network.has_ordered(old network, result.reconnecting + result.checks)
+  claim every pair in result.reconnecting + result.checks {
+    Outlook.learn(old network).is_worth_trying(pair, network.thresholds.min_chance)
+  }
+
   claim each_reconnects(expected_links(old network), result.reconnecting)
 
   // Either reconnecting took the whole budget, or there was no more of it to do.

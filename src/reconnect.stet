@@ -26,6 +26,7 @@ pub fn order(edit network: Network, links: [Pair], outlook: Outlook, budget: Int
   require budget >= 0
   claim result.size <= budget
   claim network.has_ordered(old network, result)
+  claim every pair in result { outlook.is_worth_trying(pair, network.thresholds.min_chance) }
   claim each_reconnects(links, result)
   claim result.size == budget or none_would_reconnect(old network, outlook, links + result)
 
@@ -46,6 +47,10 @@ pub fn order(edit network: Network, links: [Pair], outlook: Outlook, budget: Int
   for at, pair in ranked {
     invariant batch.size < budget
     invariant network.has_ordered(old network, batch)
+    invariant every done in batch {
+      outlook.is_worth_trying(done, (old network).thresholds.min_chance)
+    }
+
     invariant each_reconnects(links, batch)
     invariant every a: Date, b: Date {
       groups.are_together(a, b) == is_chained(links + batch, a, b)

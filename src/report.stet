@@ -5,7 +5,7 @@ import unicode
 import ./closure { Review, Tally }
 import ./groups { is_chained, is_in_a_pair }
 import ./history { History, Segment }
-import ./network { Network }
+import ./network { Network, Progress }
 import ./outlook { Feature, Gap, Outlook, Season }
 import ./pair { Pair, in_date_order }
 import ./plan { Batch }
@@ -45,6 +45,16 @@ pub data Lesson { name: Text, tried: Int, worked: Int }
 // `network` is as it was saved, with `batch` pending.
 pub fn Report.of(network: Network, batch: Batch) -> Report {
   claim result.next.map(order => order.pair) == batch.reconnecting + batch.checks
+  claim every at, order in result.next {
+    (order.reason is :reconnect) == (at < batch.reconnecting.size)
+  }
+
+  claim every pair: Pair {
+    result.pending.has(pair)
+      == (network.pairs.get(pair) == Progress.pending
+        and not (batch.reconnecting + batch.checks).has(pair))
+  }
+
   claim result.suspects.map(suspect => suspect.pair)
     == in_date_order(Review.of(network).suspects.keys())
   claim every segment in result.history {
@@ -102,6 +112,7 @@ fn count(network: Network, review: Review) -> Counts {
 
 fn orders(pairs: [Pair], reason: Reason, outlook: Outlook) -> List<Order> {
   claim result.map(order => order.pair) == pairs
+  claim every order in result { order.reason == reason }
 
   pairs.map(pair => {
     chance_percent =
