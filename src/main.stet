@@ -38,6 +38,10 @@ data Results { file_name: Text = "", lines: List<input.ResultLine> = [] }
 // Each case holds the message for the user.
 type Failure = bad_input(Text) | storage_failed(Text) | output_lost(Text)
 
+// The network file is only started by `create`, and only changed by a run.
+claim never uses files except [files.read, storage.create, storage.update]
+claim never uses storage.update except [run]
+
 fn main() -> u8 {
   command = cli.read<Command>("pairnet") catch e { return cli.report(e) }
   perform(command) catch failure {
@@ -65,18 +69,36 @@ fn perform(command: Command) {
 
 fn run(file: cli.File, options: RunOptions) {
   // An order that was printed but not saved would be ordered again.
-  claim before print(_, _) { storage.update returned _ }
+  claim before print(_, _) {
+    last storage.update(path, _) returned _ and path == file.path()
+  }
+
+  claim storage.update.calls.size <= 1
+  claim never uses Stdout except [print]
+  claim if succeeds { print returned _ }
+
+  // The orders that it prints are the ones that it saved, and the save forgot nothing.
+  claim before print(report, _) { report.next.size <= options.budget }
+  claim before print(report, _) {
+    last storage.decode returned loaded
+      and last storage.encode(saved) returned _
+      and saved.remembers(loaded)
+      and report.lists_new_orders(loaded, saved)
+  }
+
+  // So the claims of `order_batch` and `Report.of` hold of what's saved and printed.
+  claim before print(report, _) {
+    last storage.encode(saved) returned _
+      and last plan.order_batch(planned, budget) returned batch
+      and budget == options.budget
+      and identical(planned, saved)
+      and report == Report.of(saved, batch)
+  }
 
   dates = if options.dates is some(named) { read_dates(named) } else { List<Date>() }
   results = if options.results is some(named) { read_results(named) } else { Results {} }
   report = storage.update(file.path(), (edit network) => {
-    if options.min_quality is some(quality) { network.thresholds.min_quality = quality }
-    if options.tolerance is some(tolerance) { network.thresholds.tolerance = tolerance }
-    if options.min_chance is some(chance) { network.thresholds.min_chance = chance }
-    for date in dates { network.add_date(date) }
-    record_results(edit network, results)
-    batch = plan.order_batch(edit network, options.budget)
-    Report.of(network, batch)
+    advance(edit network, options, dates, results)
   }) catch e {
     match e {
       io.Error(error) => fail storage_failure(error)
@@ -88,7 +110,33 @@ fn run(file: cli.File, options: RunOptions) {
   print(report, options.json)
 }
 
+// All that a run does between reading the network and saving it.
+fn advance(edit network: Network, options: RunOptions, dates: [Date], results: Results) -> Report {
+  claim network.remembers(old network)
+  claim if succeeds { result.next.size <= options.budget }
+  claim if succeeds { result.lists_new_orders(old network, network) }
+  claim if succeeds {
+    last plan.order_batch(planned, budget) returned batch
+      and budget == options.budget
+      and identical(planned, network)
+      and result == Report.of(network, batch)
+  }
+
+  if options.min_quality is some(quality) { network.thresholds.min_quality = quality }
+  if options.tolerance is some(tolerance) { network.thresholds.tolerance = tolerance }
+  if options.min_chance is some(chance) { network.thresholds.min_chance = chance }
+  for date in dates { network.add_date(date) }
+  record_results(edit network, results)
+  batch = plan.order_batch(edit network, options.budget)
+  Report.of(network, batch)
+}
+
 fn record_results(edit network: Network, results: Results) {
+  claim network.remembers(old network)
+  claim every pair, progress in network.pairs {
+    if progress is :pending { (old network).pairs.has(pair) }
+  }
+
   for result in results.lines {
     network.record(result.pair, result.comparison) catch refusal {
       problem = match refusal {
@@ -102,6 +150,11 @@ fn record_results(edit network: Network, results: Results) {
 }
 
 fn show(file: cli.File, options: ShowOptions) {
+  claim never uses files except [files.read]
+  claim before print(report, _) {
+    last storage.decode returned loaded and report == Report.of(loaded, Batch {})
+  }
+
   network = storage.load(file.path()) catch e {
     match e {
       io.Error(error) => fail storage_failure(error)

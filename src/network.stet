@@ -47,19 +47,45 @@ pub type Network {
 
 pub Network is Json { is_saved = true }
 
+// Whether this network has every date, pair and result that `before` had.
+pub spec fn Network.remembers(self, before: Network) -> Bool {
+  (every date in before.dates { @dates.has(date) }) and every pair, progress in before.pairs {
+    @pairs.has(pair) and (progress is :pending or @pairs.get(pair) == progress)
+  }
+}
+
 pub type Refusal = unknown_date(Date) | different_result
 
 pub fn Network.new() -> Network { Network {} }
 
 pub fn Network.add_date(edit self, date: Date) {
-  claim @dates.has(date)
+  claim every other: Date {
+    @dates.has(other) == (other == date or (old @dates).has(other))
+  }
+
+  claim identical(@pairs, old @pairs) and @thresholds == old @thresholds
 
   @dates.add(date)
 }
 
 // The pair needn't have been ordered, so that a team can load the comparisons that it already has.
 pub fn Network.record(edit self, pair: Pair, comparison: Comparison) {
+  claim succeeds
+    == (@dates.has(pair.first)
+      and @dates.has(pair.second)
+      and if (old @pairs).get(pair) is some(:finished(earlier)) {
+        earlier == comparison
+      } else {
+        true
+      })
+
   claim if succeeds { @pairs.get(pair) == Progress.finished(comparison) }
+  claim if fails { identical(self, old self) }
+  claim every other: Pair {
+    other == pair or @pairs.get(other) == (old @pairs).get(other)
+  }
+
+  claim identical(@dates, old @dates) and @thresholds == old @thresholds
 
   if not @dates.has(pair.first) { fail Refusal.unknown_date(pair.first) }
   if not @dates.has(pair.second) { fail Refusal.unknown_date(pair.second) }

@@ -42,6 +42,15 @@ pub data Suspect { pair: Pair, triangles: Tally }
 // How the pairs in one season, or with one gap, have turned out.
 pub data Lesson { name: Text, tried: Int, worked: Int }
 
+// Whether the next pairs are just those that are pending in `saved` and that `loaded` didn't have,
+// once each.
+pub spec fn Report.lists_new_orders(self, loaded: Network, saved: Network) -> Bool {
+  next = @next.map(order => order.pair)
+  (every i in 0..next.size, j in 0..i { next[i] != next[j] }) and every pair: Pair {
+    next.has(pair) == (saved.pairs.get(pair) == Progress.pending and not loaded.pairs.has(pair))
+  }
+}
+
 // `network` is as it was saved, with `batch` pending.
 pub fn Report.of(network: Network, batch: Batch) -> Report {
   claim result.next.map(order => order.pair) == batch.reconnecting + batch.checks

@@ -14,6 +14,9 @@ pub fn update<R: Owned, E>(path: Path, change: readonly fn(edit Network) -> R fa
 
   var answer: R? = none
   io.update(path, contents => {
+    claim if succeeds { last encode returned encoded and result == encoded }
+    claim before decode(source) { contents is some(had) and source == had }
+
     var network = decode(contents else fail io.error(path, :missing))
     answer = change(edit network)
     encode(network)
