@@ -5,7 +5,7 @@ import json
 import system
 import time { Date }
 import ./input
-import ./network { MinQuality, Network, Percent, Tolerance }
+import ./network { MinQuality, Network, Percent, Progress, Tolerance }
 import ./plan { Batch, Budget }
 import ./report { Report }
 import ./storage
@@ -86,6 +86,19 @@ fn run(file: cli.File, options: RunOptions) {
       and report.lists_new_orders(loaded, saved)
   }
 
+  // What it was given has been saved.
+  claim before print(_, _) {
+    last storage.decode returned loaded
+      and last storage.encode(saved) returned _
+      and has_thresholds(saved, loaded, options)
+      and (options.dates is none
+        or last input.parse_dates returned new_dates and has_dates(saved, loaded, new_dates))
+      and (options.results is none
+        or last input.parse_results returned lines and has_results(saved, loaded, lines))
+      and (options.dates is not none or has_dates(saved, loaded, []))
+      and (options.results is not none or has_results(saved, loaded, []))
+  }
+
   // So the claims of `order_batch` and `Report.of` hold of what's saved and printed.
   claim before print(report, _) {
     last storage.encode(saved) returned _
@@ -110,9 +123,37 @@ fn run(file: cli.File, options: RunOptions) {
   print(report, options.json)
 }
 
+// Each threshold is the one that was given, or else the one that was remembered.
+spec fn has_thresholds(saved: Network, loaded: Network, options: RunOptions) -> Bool {
+  saved.thresholds.min_quality == (options.min_quality else loaded.thresholds.min_quality)
+    and saved.thresholds.tolerance == (options.tolerance else loaded.thresholds.tolerance)
+    and saved.thresholds.min_chance == (options.min_chance else loaded.thresholds.min_chance)
+}
+
+spec fn has_dates(saved: Network, loaded: Network, given: [Date]) -> Bool {
+  every date: Date {
+    saved.dates.has(date) == (loaded.dates.has(date) or given.has(date))
+  }
+}
+
+// Every result that was given is there, and none has been made up.
+spec fn has_results(saved: Network, loaded: Network, given: [input.ResultLine]) -> Bool {
+  (every line in given {
+    saved.pairs.get(line.pair) == Progress.finished(line.comparison)
+  })
+    and every pair, progress in saved.pairs {
+      progress is :pending
+        or loaded.pairs.get(pair) == progress
+        or any line in given { line.pair == pair }
+    }
+}
+
 // All that a run does between reading the network and saving it.
 fn advance(edit network: Network, options: RunOptions, dates: [Date], results: Results) -> Report {
   claim network.remembers(old network)
+  claim has_thresholds(network, old network, options)
+  claim has_dates(network, old network, dates)
+  claim if succeeds { has_results(network, old network, results.lines) }
   claim if succeeds { result.next.size <= options.budget }
   claim if succeeds { result.lists_new_orders(old network, network) }
   claim if succeeds {
@@ -133,6 +174,9 @@ fn advance(edit network: Network, options: RunOptions, dates: [Date], results: R
 
 fn record_results(edit network: Network, results: Results) {
   claim network.remembers(old network)
+  claim identical(network.dates, (old network).dates)
+    and network.thresholds == (old network).thresholds
+  claim if succeeds { has_results(network, old network, results.lines) }
   claim every pair, progress in network.pairs {
     if progress is :pending { (old network).pairs.has(pair) }
   }
