@@ -36,3 +36,8 @@ fn decode(contents: [u8]) -> Network {
   _ = json.decode<RequiredFields>(contents)
   json.decode_saved<Network>(contents)
 }
+
+// The next run starts from the network that this one saved. That it's never refused is only tested.
+pub proof fn reads_back(network: Network) {
+  claim if decode(encode(network)) returns loaded { loaded == network }
+}

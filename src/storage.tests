@@ -1,5 +1,6 @@
+import time { Date }
 import ./network { Progress, Thresholds }
-import ./pair { Comparison }
+import ./pair { Comparison, Pair }
 import ./samples { days, pair_of }
 
 const thresholds = `"thresholds":{"min_quality":0.400000,"tolerance":7.500,"min_chance":10}`
@@ -44,4 +45,23 @@ test "a file is refused if reading it would drop or make up something" {
 test "a file that was cut short is refused" {
   saved = file_with([thresholds, dates, pairs([worked, failed, pending])]).trim()
   for size in 0..saved.size { expect decode(saved[..size]) fails json.Error { .. } }
+}
+
+test "any network that's saved can be read" (
+  limits: Thresholds,
+  drawn: List<(Date, Date, Progress)>,
+) {
+  var network = Network.new()
+  network.thresholds = limits
+  for (a, b, progress) in drawn {
+    network.add_date(a)
+    network.add_date(b)
+    if a == b or not network.can_order(Pair.between(a, b)) { continue }
+    match progress {
+      :pending => network.order(Pair.between(a, b))
+      :finished(comparison) => network.record(Pair.between(a, b), comparison)
+    }
+  }
+
+  expect decode(encode(network)) == network
 }
