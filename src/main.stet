@@ -43,6 +43,13 @@ claim never uses files except [files.read, storage.create, storage.update]
 claim never uses storage.update except [run]
 
 fn main() -> u8 {
+  // So what `run` claims of its file and options is about the ones on the command line.
+  claim before run(file, options) {
+    any cli.read<Command>(_, _, _, _, _) returned command { command == Command.run(file, options) }
+  }
+
+  claim run.calls.size <= 1
+
   command = cli.read<Command>("pairnet") catch e { return cli.report(e) }
   perform(command) catch failure {
     return match failure {
@@ -210,6 +217,10 @@ fn show(file: cli.File, options: ShowOptions) {
 }
 
 fn print(report: Report, as_json: Bool) {
+  claim if succeeds {
+    io.printed() == if as_json { report.to_json().bytes } else { report.to_text().bytes }
+  }
+
   output = if as_json { report.to_json() } else { report.to_text() }
   io.write_stdout(output) catch e { fail Failure.output_lost("the report is incomplete: {e}") }
 }

@@ -135,7 +135,11 @@ fn lesson(outlook: Outlook, feature: Feature, name: Str) -> Lesson? {
   Lesson { name, tried: record.tried, worked: record.worked }
 }
 
-pub fn Report.to_json(self) -> Text { json.encode(self) + "\n" }
+pub fn Report.to_json(self) -> Text {
+  claim json.means(result, self)
+
+  json.encode(self) + "\n"
+}
 
 pub fn Report.to_text(self) -> Text {
   @counts.to_text()

@@ -11,9 +11,11 @@ pub fn load(path: Path) -> Network { decode(io.read(path)) }
 // Saves all of the change, or none of it. Runs that share a file take turns.
 pub fn update<R: Owned, E>(path: Path, change: readonly fn(edit Network) -> R fails E) -> R {
   claim if succeeds { io.update returned _ }
+  claim before io.update(updated, _, _, _) { updated == path }
 
   var answer: R? = none
   io.update(path, contents => {
+    // These tie the calls that a run's claims name to the bytes that are read and saved.
     claim if succeeds { last encode returned encoded and result == encoded }
     claim before decode(source) { contents is some(had) and source == had }
 
