@@ -1,4 +1,5 @@
 // Plays out a team's runs, and judges each report by the spec's words.
+import ./network { MinQuality, Tolerance }
 import ./pair { Comparison, Millimeters }
 import ./plan
 import ./samples { Image, day, pair_of, reached }
@@ -6,18 +7,27 @@ import ./samples { Image, day, pair_of, reached }
 type Outcome = right | slightly_off | cycle_too_high | cycle_too_low | poor | no_number
 type SmallBudget = Int where 0 <= it <= 5
 
+// Some thresholds are just on a quality or an error that an Outcome has.
+table Standard | min_quality: MinQuality | tolerance: Tolerance {
+  usual        | 0.3                     | 5
+  lenient      | 0.1                     | 28
+  strict       | 0.7                     | 3
+  exact        | 0.1                     | 0
+}
+
 type Step =
   | arrive(Image)
   | finish_pending(u8, Outcome)
   | import_result(Image, Image, Outcome)
+  | change_standard(Standard)
   | run(SmallBudget)
 
 // What the team knows, kept apart from the program's own records.
 data Team {
   dates: Set<Date> = Set(),
   waiting: List<Pair> = [],
-  finished: Set<Pair> = Set(),
-  worked: Map<Pair, Int> = Map(),
+  finished: Map<Pair, Comparison> = Map(),
+  standard: Standard = :usual,
 }
 
 table error_of(outcome: Outcome) -> Int {
@@ -29,15 +39,32 @@ table error_of(outcome: Outcome) -> Int {
 
 fn Team.finish(edit self, edit network: Network, pair: Pair, outcome: Outcome) {
   movement = -pair.gap_days() + error_of(outcome)
-  network.record(pair, match outcome {
+  comparison = match outcome {
     :poor => Comparison { quality: 0.1, movement: Millimeters(movement) }
     :no_number => Comparison { quality: 0.9, movement: none }
     else => Comparison { quality: 0.7, movement: Millimeters(movement) }
-  })
+  }
 
+  network.record(pair, comparison)
   @waiting.retain(other => other != pair)
-  @finished.add(pair)
-  if outcome is not :poor | :no_number { @worked[pair] = movement }
+  @finished[pair] = comparison
+}
+
+fn Team.worked(self) -> Map<Pair, Millimeters> {
+  var worked = Map<Pair, Millimeters>()
+  for pair, comparison in @finished {
+    if comparison.quality >= @standard.min_quality {
+      worked[pair] = comparison.movement else continue
+    }
+  }
+
+  worked
+}
+
+fn Team.adopt(edit self, edit network: Network, standard: Standard) {
+  @standard = standard
+  network.thresholds.min_quality = standard.min_quality
+  network.thresholds.tolerance = standard.tolerance
 }
 
 fn Team.is_untried(self, pair: Pair) -> Bool { not @finished.has(pair) and not @waiting.has(pair) }
@@ -49,18 +76,46 @@ fn Team.all_pairs(self) -> List<Pair> {
     .map(second => Pair { first, second }))
 }
 
-fn Team.failed_triangles(self) -> List<List<Pair>> {
-  var found = List<List<Pair>>()
-  for early, first_movement in @worked {
-    for late, second_movement in @worked {
+data Circuit { sides: List<Pair>, miss: Millimeters }
+
+fn Team.triangles(self) -> List<Circuit> {
+  worked = @worked()
+  var found = List<Circuit>()
+  for early, first_movement in worked {
+    for late, second_movement in worked {
       if early.second != late.first { continue }
       whole = Pair { first: early.first, second: late.second }
-      direct = @worked.get(whole) else continue
-      if (first_movement + second_movement - direct).abs() > 5 { found.push([early, late, whole]) }
+      direct = worked.get(whole) else continue
+      found.push(Circuit {
+        sides: [early, late, whole],
+        miss: (first_movement + second_movement - direct).abs(),
+      })
     }
   }
 
   found
+}
+
+fn Team.tally(self, pair: Pair) -> Tally {
+  misses = @triangles().filter(triangle => triangle.sides.has(pair)).map(triangle => triangle.miss)
+  failed = misses.count(miss => miss > @standard.tolerance)
+  Tally { closed: misses.size - failed, failed, worst_miss: misses.max() else 0 }
+}
+
+// Each triangle that's off is blamed on the sides that fail the largest share of their triangles.
+fn Team.judge_suspects(self, report: Report) {
+  var blamed = Set<Pair>()
+  for triangle in @triangles().filter(triangle => triangle.miss > @standard.tolerance) {
+    tallies = triangle.sides.map(side => @tally(side))
+    for at, own in tallies {
+      if tallies.all(other => own.failed * other.closed >= other.failed * own.closed) {
+        blamed.add(triangle.sides[at])
+      }
+    }
+  }
+
+  expect report.suspects
+    == in_date_order(blamed.keys()).map(pair => Suspect { pair, triangles: @tally(pair) })
 }
 
 fn Team.judge_history(self, report: Report, accepted: [Pair]) {
@@ -73,6 +128,28 @@ fn Team.judge_history(self, report: Report, accepted: [Pair]) {
   expect report.history.map(segment => segment.points.map(point => point.date))
     == expected.filter(members => members.size > 1)
   expect report.unconnected == expected.filter(members => members.size == 1).map(alone => alone[0])
+}
+
+// The best fit is the one at which each date's weighted errors cancel. Each error is between two
+// figures that were rounded to 0.001 mm.
+fn Team.judge_movements(self, report: Report, accepted: [Pair]) {
+  expect report.history.all(segment => segment.points[0].movement == 0)
+  points = report.history.flat_map(segment => segment.points)
+  reported = Map.of(points, point => (point.date, point.movement))
+  worked = @worked()
+  var slopes = Map<Date, F64>()
+  for pair in accepted {
+    error = reported[pair.second] - reported[pair.first] - worked[pair]
+    slopes.get_or_insert(pair.second, 0) += F64(@finished[pair].quality) * F64(error)
+    slopes.get_or_insert(pair.first, 0) -= F64(@finished[pair].quality) * F64(error)
+  }
+
+  expect slopes.all((_, slope) => slope.abs() <= 0.001 * F64(@dates.size))
+}
+
+fn Team.judge_lessons(self, report: Report) {
+  expect report.gaps.sum(gap => gap.tried) == @finished.size
+  expect report.gaps.sum(gap => gap.worked) == @worked().size
 }
 
 fn Team.judge_orders(edit self, report: Report, accepted: [Pair], budget: Int) {
@@ -96,7 +173,7 @@ fn Team.joining_pairs(self, accepted: [Pair]) -> List<Pair> {
 }
 
 fn Team.completes_triangle(self, pair: Pair) -> Bool {
-  live = @worked.keys() + @waiting
+  live = @worked().keys() + @waiting
   @dates.any(third => {
     [pair.first, pair.second].all(end => end != third and live.has(Pair.between(end, third)))
   })
@@ -106,18 +183,18 @@ fn Team.run(edit self, edit network: Network, budget: SmallBudget) {
   batch = plan.order_batch(edit network, budget)
   report = Report.of(network, batch)
   suspects = report.suspects.map(suspect => suspect.pair)
-  accepted = @worked.keys().filter(pair => not suspects.has(pair))
-  failed = @failed_triangles()
-  expect failed.all(sides => sides.any(side => suspects.has(side)))
-  expect suspects.all(suspect => failed.any(sides => sides.has(suspect)))
+  accepted = @worked().keys().filter(pair => not suspects.has(pair))
+  @judge_suspects(report)
   @judge_history(report, accepted)
+  @judge_movements(report, accepted)
+  @judge_lessons(report)
   @judge_orders(report, accepted, budget)
   expect report.counts == Counts {
     dates: @dates.size,
     accepted: accepted.size,
     unchecked: accepted.count(pair => not Team { ..self, waiting: [] }.completes_triangle(pair)),
     suspect: suspects.size,
-    failed: @finished.size - @worked.size,
+    failed: @finished.size - @worked().size,
     pending: @waiting.size,
   }
 
@@ -143,6 +220,7 @@ test "every report keeps the rules, whatever arrives and in any order" (
           team.finish(edit network, pair_of(a, b), outcome)
         }
       }
+      :change_standard(standard) => team.adopt(edit network, standard)
       :run(budget) => team.run(edit network, budget)
     }
   }
@@ -161,5 +239,15 @@ test "a team that finishes every order runs out of work, with each date connecte
     while team.waiting.first() is some(pair) {
       team.finish(edit network, pair, outcomes[team.finished.size])
     }
+  }
+}
+
+test "a whole archive is judged again under each standard" (outcomes: [Outcome; 21]) {
+  var team = Team { dates: Set.of(samples.days(7)) }, network = Network.new()
+  for date in team.dates { network.add_date(date) }
+  for at, pair in team.all_pairs() { team.finish(edit network, pair, outcomes[at]) }
+  for standard in Standard.all {
+    team.adopt(edit network, standard)
+    team.run(edit network, 5)
   }
 }
