@@ -82,6 +82,18 @@ test "a bad date is refused, along with the rest of its file" with scenarios {
   })
 }
 
+test "a bad result is refused, along with the whole run" with scenarios {
+  with_network(() => {
+    saved = read_file("net")
+    write_results(["2026-04-01,2026-04-13,0.8,-2", "2026-04-13,2026-04-25,80,-2"])
+    expect run_command("run net --budget 9 --dates spring --tolerance 1 --results results")
+      == refusal(2, "results: line 3: expected a quality from 0 to 1")
+    expect run_command("run net --budget 9 --dates spring --results absent")
+      == refusal(2, "absent: no such file or folder")
+    expect read_file("net") == saved
+  })
+}
+
 test "a result may be given again, but it can't change" with scenarios {
   with_network(() => {
     write_results(["2026-04-01,2026-04-13,0.8,-2"])
@@ -175,6 +187,12 @@ test "suspect pairs are listed and left out of the history, until the tolerance 
         2026-04-01
       """)
 
+    expect run_command("show net --json").stdout.contains(
+      [
+        `"suspects":[{"pair":{"first":"2026-04-01","second":"2026-04-13"},`,
+        `"triangles":{"closed":0,"failed":1,"worst_miss_mm":28.000}}`,
+      ].join("")
+    )
     expect run_command("run net --budget 0 --tolerance 27.999").stdout.contains("2 suspect")
     expect run_command("run net --budget 0 --tolerance 28").stdout.contains("0 suspect")
     expect run_command("show net").stdout.contains("5 accepted (0 unchecked), 0 suspect")
