@@ -39,6 +39,20 @@ test "it learns that a year works where four months doesn't" {
   expect outlook.chance(pair_of(70, 100)) > 0.9
 }
 
+test "it learns that one month of a season is bad" {
+  outlook = learned_from([1, 2], pair => pair.first.month != 7 and pair.second.month != 7)
+  expect "{day(104)} {day(107)}" == "2029-06-02 2029-07-08"
+  expect outlook.chance(pair_of(107, 108)) < outlook.chance(pair_of(104, 105)) - 0.3
+}
+
+test "it learns that a gap works in one season and not in another" {
+  // Short pairs only work from March to August, and longer ones only in the other months.
+  outlook = learned_from([1, 2], pair => (pair.gap_days() == 12) == (3 <= pair.first.month <= 8))
+  expect "{day(104)} {day(91)}" == "2029-06-02 2028-12-28"
+  expect outlook.chance(pair_of(104, 105)) > 0.7 and outlook.chance(pair_of(104, 106)) < 0.3
+  expect outlook.chance(pair_of(91, 92)) < 0.3 and outlook.chance(pair_of(91, 93)) > 0.7
+}
+
 test "an image whose pairs all failed is a worse bet than its neighbors" {
   outlook = learned_from([1, 2, 3], pair => pair.first != day(15) and pair.second != day(15))
   expect outlook.chance(pair_of(15, 19)) < outlook.chance(pair_of(14, 18)) - 0.1

@@ -105,3 +105,57 @@ test "a hopeless date keeps its priority, unless the team sets a lowest chance" 
   batch = order_batch(edit thrifty, 1)
   expect batch.reconnecting.is_empty() and batch.checks.size == 1
 }
+
+// Sixty images, in which pairs that are 1, 2 or 3 images apart have been tried, and one new image.
+// Those that were `bad_step` apart have failed.
+fn network_with_a_bad_gap(bad_step: Int) -> Network {
+  var finished = List<(Int, Int, Movement?)>()
+  for step in 1..=3 {
+    for image in 0..60 - step {
+      finished.push((image, image + step, if step == bad_step { none } else { 0 }))
+    }
+  }
+
+  network_with(61, finished)
+}
+
+test "a new date is connected and checked without a gap that keeps failing, however short" {
+  bad_step = each(1, 2)
+  var network = network_with_a_bad_gap(bad_step)
+  batch = order_batch(edit network, 999)
+  [connection] = batch.reconnecting else panic("one date is new")
+  [check] = batch.checks.filter(pair => pair.second == day(60)) else panic("one check will do")
+  expect connection.second == day(60)
+  expect [connection, check].all(pair => pair != pair_of(60 - bad_step, 60))
+}
+
+test "a check leans on an accepted pair rather than on one that may yet fail" {
+  // Pair 2-3 is unchecked. It has a triangle on each side, and one of those is still pending.
+  (done, awaited, expected) = each((0, 3, pair_of(1, 3)), (3, 0, pair_of(2, 4)))
+  var network = network_with(6, [(2, 3, 0)])
+  for (a, b) in [(0, 1), (1, 2), (0, 2)] {
+    network.record(pair_of(done + a, done + b), Comparison { quality: 0.8, movement: 0 })
+    network.order(pair_of(awaited + a, awaited + b))
+  }
+
+  expect order_batch(edit network, 9) == Batch { checks: [expected] }
+}
+
+test "no check is spent on a triangle with two suspects in it" {
+  // Two triangles that meet at image 2 are off. Only 0-4 is untried, and 0-5-6-4 connects it.
+  var network = network_with(7, [(0, 5, 0), (5, 6, 0), (4, 6, 0)])
+  for (a, b) in [(0, 1), (1, 2), (0, 2), (2, 3), (3, 4), (2, 4)] {
+    network.record(pair_of(a, b), Comparison { quality: 0.8, movement: 28 })
+  }
+
+  for b in 0..7 {
+    for a in 0..b {
+      if (a, b) != (0, 4) and network.can_order(pair_of(a, b)) {
+        network.record(pair_of(a, b), Comparison { quality: 0.1, movement: none })
+      }
+    }
+  }
+
+  expect Review.of(network).suspects.size == 6
+  expect order_batch(edit network, 9) == Batch {}
+}

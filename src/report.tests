@@ -153,18 +153,48 @@ fn Team.judge_lessons(self, report: Report) {
   expect report.gaps.sum(gap => gap.worked) == @worked().size
 }
 
-fn Team.judge_orders(edit self, report: Report, accepted: [Pair], budget: Int) {
+fn Team.judge_orders(edit self, report: Report, accepted: [Pair], budget: Int, outlook: Outlook) {
   expect report.next.size <= budget
   expect Set.of(report.pending) == Set.of(@waiting)
+  supports = accepted + @waiting
   for order in report.next {
     expect @is_untried(order.pair) and @all_pairs().has(order.pair)
     joining = @joining_pairs(accepted)
     expect if order.reason is :reconnect { joining.has(order.pair) } else { joining.is_empty() }
-    if order.reason is :check { expect @completes_triangle(order.pair) }
+    expect joining.all(other => outlook.chance(other) <= outlook.chance(order.pair))
+    expect (F64(order.chance_percent) - 100 * outlook.chance(order.pair)).abs() <= 0.5
+    if order.reason is :check { expect @can_test_a_pair(order.pair, accepted) }
     @waiting.push(order.pair)
   }
 
   expect report.next.size == budget or @joining_pairs(accepted).is_empty()
+
+  // Budget is only left over if no accepted pair could have had its first triangle.
+  unchecked = accepted.filter(pair => not @completes_triangle(pair))
+  expect report.next.size == budget
+    or unchecked.all(
+      pair => not @other_sides(pair)
+        .any(((support, added)) => supports.has(support) and @is_untried(added))
+    )
+}
+
+// The two other sides of each triangle that a pair could be in, both ways round.
+fn Team.other_sides(self, pair: Pair) -> List<(Pair, Pair)> {
+  var found = List<(Pair, Pair)>()
+  for third in @dates {
+    if third == pair.first or third == pair.second { continue }
+    (a, b) = (Pair.between(pair.first, third), Pair.between(pair.second, third))
+    found.extend([(a, b), (b, a)])
+  }
+
+  found
+}
+
+// A triangle with two suspects in it wouldn't tell them apart.
+fn Team.can_test_a_pair(self, check: Pair, accepted: [Pair]) -> Bool {
+  @other_sides(check).any(((tested, support)) => {
+    (@worked().has(tested) or @waiting.has(tested)) and (accepted + @waiting).has(support)
+  })
 }
 
 fn Team.joining_pairs(self, accepted: [Pair]) -> List<Pair> {
@@ -236,7 +266,7 @@ fn Team.run(edit self, edit network: Network, budget: SmallBudget) {
   @judge_movements(report, accepted)
   @judge_lessons(report)
   judge_text(report)
-  @judge_orders(report, accepted, budget)
+  @judge_orders(report, accepted, budget, Outlook.learn(network))
   expect report.counts == Counts {
     dates: @dates.size,
     accepted: accepted.size,
