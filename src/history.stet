@@ -76,14 +76,11 @@ proof fn has_company_if_paired(segment: Segment, date: Date, dates: [Date], pair
   claim (segment.points.size > 1) == is_in_a_pair(date, pairs)
 
   if segment.points.size > 1 {
-    prove segment.has(segment.points[0].date) and segment.has(segment.points[1].date)
     groups.no_chain_leaves_an_unpaired_date(pairs, date, segment.points[0].date)
-    groups.no_chain_leaves_an_unpaired_date(pairs, date, segment.points[1].date)
   }
 
   if pairs.first_where(pair => pair.first == date or pair.second == date) is some(pair) {
     groups.a_pair_is_a_chain(pairs, pair)
-    prove segment.has(pair.first) and segment.has(pair.second)
   }
 }
 
