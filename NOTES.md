@@ -21,6 +21,8 @@
 5. The movement history never uses all three pairs of a triangle that doesn't add up.
 6. No date, order or result is ever forgotten, and a result never changes. A run is saved whole or
    not at all.
+7. The history leaves out no accepted pair's dates, and never splits dates that such pairs join.
+8. The pairs that a run prints as next are just the ones that it saved as newly pending.
 
 ## Other rules that a user would notice
 - `init` never replaces a file, and `run` never starts one, so a mistyped name can't reorder work.

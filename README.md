@@ -92,18 +92,44 @@ nothing changes. 3 means that the report couldn't be printed. The run was saved,
 
 ## What's proved
 
-- Any two dates in one movement history are joined by a chain of accepted pairs.
-- A batch has no finished or pending pair, has none twice, and never exceeds its budget.
-- A batch has checks, or spare budget, only if no untried pair would join dates that are still
-  separated. Pending pairs count as joining their dates, and pairs below `--min-chance` are left out.
+**The history**
+- Two dates are in the same movement history just when a chain of accepted pairs joins them. Every
+  accepted pair's dates are there, each once and in order. The dates that are listed as having no
+  accepted pair are just those that have none.
+- A pair is accepted just when it finished with a movement and enough quality, and isn't suspect. It
+  keeps the movement and the quality that were recorded for it.
 - No triangle of accepted pairs is off by more than the tolerance, and every suspect is in a
   triangle that is.
-- No change to a network forgets a date or a pair, or alters a result.
-- A run prints its report only after its save has succeeded.
 
-These are about the values in the report and the network. Reading the input, and writing the report
-and the file, are only tested. So are the movement figures, the chances, the choice of which pair to
-blame or to order, and that a run is saved whole despite a crash or another run at the same time.
+**The orders**
+- A batch has no finished or pending pair, has none twice, and never exceeds `--budget`. It has no
+  pair whose estimated chance is below `--min-chance`.
+- A batch has checks, or spare budget, only if no untried pair would join dates that are still
+  separated. Pending pairs count as joining their dates, and pairs below `--min-chance` are left out.
+  Each pair that's marked `reconnect` does join separated dates.
+
+**Saving and printing**
+- A run prints its report only after its save has succeeded. The report is of the network that it
+  saved: its next pairs are just the ones that became pending, and it lists the other pending pairs.
+- That network has every date, pair and result that the run loaded, with no result altered. It has
+  the dates, results and thresholds that the run was given, and no other new date or result.
+- When a saved network is read, it's the same network. `show` changes no file.
+- What `--json` prints is JSON for the whole report.
+
+**Where the proofs stop.** They start from the options, dates and results as they were parsed, and
+end at the bytes that are handed to Stet's library to save or print. They don't rule out a panic, or
+running out of memory.
+
+**Only tested:**
+- Parsing the input, the error messages and the exit codes.
+- The text form of the report, and the counts in both forms.
+- The movement figures, the chances, and the choice of which pair to blame or to order, including
+  whether a check is ordered at all.
+- That a file which was saved is never refused, and that a run is saved whole despite a crash or
+  another run at the same time.
+
+**Checked each time the network file is read:** that it has its dates, pairs and thresholds, that
+each value is in range, and that each pair is there once, between known dates.
 
 ## Size
 
