@@ -94,6 +94,20 @@ test "a bad result is refused, along with the whole run" with scenarios {
   })
 }
 
+test "an option that's given twice is refused, since one of its values would be lost"
+    with scenarios {
+  with_network(() => {
+    saved = read_file("net")
+    write_file("more", "2026-03-20\n")
+    write_file("others", "first,second,quality,movement_mm\n2026-04-13,2026-04-25,0.8,-2\n")
+    write_results(["2026-04-01,2026-04-13,0.8,-2"])
+    (option, value) = each(("--results", "others"), ("--dates", "more"), ("--budget", "9"))
+    expect run_command("run net {option} {value} --budget 1 --dates spring --results results")
+      == refusal(2, "{option} was given twice (see --help)")
+    expect read_file("net") == saved
+  })
+}
+
 test "a result may be given again, but it can't change" with scenarios {
   with_network(() => {
     write_results(["2026-04-01,2026-04-13,0.8,-2"])
