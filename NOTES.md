@@ -29,6 +29,7 @@
 - A network file that has lost its pairs, its dates or a threshold is refused as damaged, and left
   as it is. The file has no checksum, so an edit that leaves a valid network isn't noticed. That
   includes deleting one pair, or one movement, which makes its pair count as failed.
+- An option that's given twice is refused, so a run takes one file of dates and one of results.
 - A date or an identical result may be given again. A different result for a finished pair is
   refused, so a reprocessed pair can't replace the first attempt.
 - A result is taken for a pair that was never ordered, so that an archive can be loaded. Both of its

@@ -50,7 +50,8 @@ fn main() -> u8 {
 
   claim run.calls.size <= 1
 
-  command = cli.read<Command>("pairnet") catch e { return cli.report(e) }
+  // Otherwise the last of two --results files would be read, and the other silently left out.
+  command = cli.read<Command>("pairnet", reject_repeats: true) catch e { return cli.report(e) }
   perform(command) catch failure {
     return match failure {
       :storage_failed(message) => report_error(1, message)
