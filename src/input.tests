@@ -19,11 +19,15 @@ expect parse_results(each("", "\n", header)).is_empty()
 expect parse_results("first,second,quality\n") fails BadLine { line: 1, .. }
 expect comparison_in("0.12345678,-1.23456e1") == Comparison { quality: 0.123457, movement: -12.346 }
 expect comparison_in(each("0,", "0,NaN")) == Comparison { quality: 0, movement: none }
+
+// C's printf writes 0.0 / 0.0 as -nan.
+expect comparison_in(each("0,-nan", "0,+NAN")) == Comparison { quality: 0, movement: none }
 expect comparison_in("1,-1000000") == Comparison { quality: 1, movement: -1_000_000 }
 
 test "a bad row is refused, with its line" {
   expect comparison_in(each("1.1,0", "-0.1,0", "nan,0", ",0")) fails BadLine { line: 2, .. }
   expect comparison_in(each("1,x", "1,inf", "1,3.4e38", "1,1000001")) fails BadLine { line: 2, .. }
+  expect comparison_in(each("1,-inf", "1,-", "1,--nan")) fails BadLine { line: 2, .. }
   expect comparison_in(each("1", "1,2,3", "1,\"2")) fails BadLine { line: 2, .. }
   first = each("2026-01-13", "2026-01-14", "20260101")
   expect parse_results("{header}{first},2026-01-13,1,0") fails BadLine { line: 2, .. }
