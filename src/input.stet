@@ -74,8 +74,12 @@ fn parse_millimeters(text: Str) -> Movement? {
   Movement.of(try Millimeters.from_float(try text.to_float(), :half_even))
 }
 
+fn is_nan(text: Str) -> Bool {
+  text.bytes.to_inf_or_nan() is some(number) and number.is_nan()
+}
+
 fn parse_movement(text: Str, line: Int) -> Movement? {
-  if text.is_empty() or text.equals_no_case_ascii("nan") { return none }
+  if text.is_empty() or is_nan(text) { return none }
   movement = parse_millimeters(text)
     else fail BadLine { line, problem: "expected a movement from -1000000 to 1000000, or nothing" }
   movement
