@@ -1,3 +1,4 @@
+import time { Date }
 import ./pair { Comparison, Movement }
 import ./samples { day, days, pair_of }
 
@@ -158,4 +159,32 @@ test "no check is spent on a triangle with two suspects in it" {
 
   expect Review.of(network).suspects.size == 6
   expect order_batch(edit network, 9) == Batch {}
+}
+
+// A team's first winter: 90 daily images, whose pairs of up to 30 days have all failed.
+fn network_after_a_winter() -> Network {
+  dates = List.filled_by(90, offset => after(2025, 12, offset))
+  var network = Network.new()
+  for date in dates { network.add_date(date) }
+  for at, first in dates {
+    for second in dates[at + 1..].first_items(30) {
+      network.record(Pair { first, second }, Comparison { quality: 0.1, movement: none })
+    }
+  }
+
+  network
+}
+
+fn after(year: Int, month: Int, days: Int) -> Date {
+  start = Date.of(year, month, 1) else panic("that's a month")
+  start.plus_days(days) else panic("a test's dates are in range")
+}
+
+test "a winter of failures doesn't stop the summer's orders, at the suggested lowest chance" {
+  var network = network_after_a_winter()
+  network.thresholds.min_chance = 10
+  summer = Pair { first: after(2026, 6, 0), second: after(2026, 6, 12) }
+  network.add_date(summer.first)
+  network.add_date(summer.second)
+  expect order_batch(edit network, 9) == Batch { reconnecting: [summer] }
 }
