@@ -1,3 +1,4 @@
+import random
 import ./pair { Comparison }
 import ./samples { day, days, pair_of }
 
@@ -56,6 +57,66 @@ test "it learns that a gap works in one season and not in another" {
 test "an image whose pairs all failed is a worse bet than its neighbors" {
   outlook = learned_from([1, 2, 3], pair => pair.first != day(15) and pair.second != day(15))
   expect outlook.chance(pair_of(15, 19)) < outlook.chance(pair_of(14, 18)) - 0.1
+}
+
+type ImageCount = Int where 0 <= it <= 80
+type Reach = Int where 1 <= it <= 8
+type Revisit = Int where 1 <= it <= 24
+
+// Each image has been compared with the next `reach` of them. A pair's real chance is the product
+// of its two seasons' percentages.
+data Archive { images: ImageCount, revisit_days: Revisit, reach: Reach, by_season: [Percent; 4] }
+
+fn Archive.results(self, edit rng: random.Rng) -> List<(Pair, Bool)> {
+  dates = List.filled_by(
+    @images,
+    image => day(0).plus_days(image * @revisit_days) else panic("a test's dates are in range"),
+  )
+
+  var results = List<(Pair, Bool)>()
+  for at, first in dates {
+    for second in dates[at + 1..].first_items(@reach) {
+      odds = @by_season[Int(Season.of(first))] * @by_season[Int(Season.of(second))]
+      results.push((Pair { first, second }, rng.below(10_000) < odds))
+    }
+  }
+
+  results
+}
+
+fn learned_in_order(results: [(Pair, Bool)]) -> Outlook {
+  var network = Network.new()
+  for (pair, has_worked) in results {
+    network.add_date(pair.first)
+    network.add_date(pair.second)
+    network.record(pair, Comparison { quality: if has_worked { 0.8 } else { 0.1 }, movement: 0 })
+  }
+
+  Outlook.learn(network)
+}
+
+// The best fit is the only one at which each effect equals the surprise in its feature's pairs,
+// which is how many more of them worked than their chances add up to.
+test "the chances are the ones that fit the results best" (archive: Archive, seed: Int) {
+  var rng = random.new(seed), surprises = Map<Feature, F64>()
+  results = archive.results(edit rng)
+  outlook = learned_in_order(results)
+  for (pair, has_worked) in results {
+    surprise = (if has_worked { 1.0 } else { 0.0 }) - outlook.chance(pair)
+    for feature in features_of(pair) { surprises.get_or_insert(feature, 0) += surprise }
+  }
+
+  expect outlook.effects.size == surprises.size
+  for feature, surprise in surprises { expect (outlook.effects[feature] - surprise).abs() < 0.001 }
+}
+
+test "the order in which results were given changes no chance" (archive: Archive, seed: Int) {
+  var rng = random.new(seed)
+  var results = archive.results(edit rng)
+  outlook = learned_in_order(results)
+  rng.shuffle(edit results)
+  shuffled = learned_in_order(results)
+  for (pair, _) in results { expect shuffled.chance(pair) == outlook.chance(pair) }
 }
 
 test "each month is in its season" {
