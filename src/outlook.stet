@@ -5,7 +5,8 @@
 // winter, and not against short gaps.
 import time { Date }
 import ./network { Network, Percent }
-import ./pair { Pair }
+import ./pair { Pair, in_date_order }
+import ./regression { Trial, chance_from }
 
 // Seasons are named by their months, so that they suit either hemisphere.
 pub table Season        | label: Str {
@@ -66,57 +67,34 @@ fn features_of(pair: Pair) -> List<Feature> {
 // With no results to go by, 12 days has a chance of about 80%, and a year about 40%.
 fn prior_log_odds(pair: Pair) -> F64 { 2 - 0.7 * (1 + F64(pair.gap_days()) / 12).ln() }
 
-fn chance_from(log_odds: F64) -> F64 { 1 / (1 + (-log_odds).exp()) }
-
 // How the finished pairs that have one feature turned out.
 pub data Record { tried: Int = 0, worked: Int = 0 }
 
 pub type Outlook { effects: Map<Feature, F64>, records: Map<Feature, Record> }
 
-data Trial { has_worked: Bool, log_odds: F64 }
-
-// The effects only rank pairs, so they needn't converge fully.
-const fitting_rounds = 100
-
 pub fn Outlook.learn(network: Network) -> Outlook {
-  var trials = List<Trial>(), trials_with = Map<Feature, List<Int>>()
-  for pair, progress in network.pairs {
-    if progress is :pending { continue }
-    for feature in features_of(pair) { trials_with.get_or_insert(feature, []).push(trials.size) }
-    trials.push(Trial {
-      has_worked: network.measurement(pair) is not none,
-      log_odds: prior_log_odds(pair),
-    })
-  }
+  var trials = List<Trial>(), indexes = Map<Feature, Int>(), records = Map<Feature, Record>()
 
-  var effects = Map<Feature, F64>(), records = Map<Feature, Record>()
-  for _ in 0..fitting_rounds {
-    for feature, indexes in trials_with {
-      refit(edit effects.get_or_insert(feature, 0), edit trials, indexes)
+  // In date order, the rounding errors that break ties don't depend on how the results came in.
+  for pair in in_date_order(network.pairs.keys()) {
+    if network.pairs[pair] is :pending { continue }
+    has_worked = network.measurement(pair) is not none
+    var features = List<Int>()
+    for feature in features_of(pair) {
+      features.push(indexes.get_or_insert(feature, indexes.size))
+      edit record = records.get_or_insert(feature, Record {})
+      record.tried += 1
+      if has_worked { record.worked += 1 }
     }
+
+    trials.push(Trial { has_worked, prior_log_odds: prior_log_odds(pair), features })
   }
 
-  for feature, indexes in trials_with {
-    records[feature] = Record {
-      tried: indexes.size,
-      worked: indexes.count(at => trials[at].has_worked),
-    }
+  effects = regression.best_effects(indexes.size, trials)
+  Outlook {
+    effects: Map.of(indexes.keys(), feature => (feature, effects[indexes[feature]])),
+    records,
   }
-
-  Outlook { effects, records }
-}
-
-// Moves one effect toward its best value, given the others. A standard normal prior holds it back
-// where there are few trials. A trial's curvature is at most 1/4, so the step can't overshoot.
-fn refit(edit effect: F64, edit trials: List<Trial>, indexes: [Int]) {
-  var slope = -effect
-  for at in indexes {
-    slope += (if trials[at].has_worked { 1.0 } else { 0.0 }) - chance_from(trials[at].log_odds)
-  }
-
-  step = slope / (1 + F64(indexes.size) / 4)
-  effect += step
-  for at in indexes { trials[at].log_odds += step }
 }
 
 // The chance that comparing this pair will work, from 0 to 1.
