@@ -10,11 +10,14 @@ pub spec fn each_reconnects(links: [Pair], batch: [Pair]) -> Bool {
   every at, pair in batch { not is_chained(links + batch[..at], pair.first, pair.second) }
 }
 
-// Whether no pair that's still open to order, and worth trying, would join dates that `links` leave
-// separated.
+// Whether no untried pair that's worth trying would join dates that `links` leave separated. It
+// doesn't use `can_order`, or a slip there could leave a gap open with every claim still true.
 pub spec fn none_would_reconnect(network: Network, outlook: Outlook, links: [Pair]) -> Bool {
   every pair: Pair {
-    if network.can_order(pair) and outlook.is_worth_trying(pair, network.thresholds.min_chance) {
+    if network.dates.has(pair.first)
+        and network.dates.has(pair.second)
+        and not network.pairs.has(pair)
+        and outlook.is_worth_trying(pair, network.thresholds.min_chance) {
       is_chained(links, pair.first, pair.second)
     }
   }
