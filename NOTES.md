@@ -4,7 +4,25 @@
 - **Should hopeless dates keep their priority?** The spec puts reconnecting first, with no
   exception, and so do we by default. But an image under snow may never connect, and each one takes
   a place in every batch until all its pairs have been tried. After a few winters, that can leave no
-  budget for checks. So a team may set `--min-chance`, below which no pair is ordered at all.
+  budget for checks: on a made-up snowy site, five years left 92 of 131 accepted pairs unchecked. So
+  a team may set `--min-chance`, below which no pair is ordered at all.
+- **Should `--min-chance` be able to stop all orders?** It can, and then nothing more is learned.
+  After 294 failures and no success, a lowest chance of 10 ordered nothing for a year of new images.
+  The report doesn't say that pairs were held back. It could, or each batch could try one anyway.
+- **Should a team be able to withdraw a result or a date?** It can't, by rule 6. But a results file
+  that's cut short in its last number, as from -12.5 to -1, is recorded as it stands, and the whole
+  file is then refused. A no-data marker such as -9999 is taken as a movement. A mistyped date is
+  tried with every other date. The only remedy is to edit the network file.
+- **Should the network file have a checksum?** It has none, so that edit is possible, but an
+  accidental one that leaves a valid network isn't noticed. A pair that's deleted is ordered again,
+  and one whose movement is deleted counts as failed.
+- **Should a pair that no triangle can reach be checked another way?** It stays unchecked, even with
+  budget to spare, and the report only counts such pairs. So four pairs in a loop that's off by 28
+  mm are all accepted if both diagonals failed. We could order two pairs for a check, test longer
+  loops, or mark the dates that rest on an unchecked pair.
+- **Should the shortest gap win where everything works?** A pair gains from each season and month
+  that it touches, so one of 60 days can then be chosen over one of 12. Counting a season once for
+  each date mostly ends that, but wasted more pairs on made-up sites where long gaps fail.
 - **Is a gap still open while a pair across it is pending?** For planning, we take it that a pending
   pair will work. Otherwise one gap would use up every batch until its first result came in. No
   movement is reported across the gap until that pair is accepted.
@@ -27,14 +45,16 @@
 ## Other rules that a user would notice
 - `init` never replaces a file, and `run` never starts one, so a mistyped name can't reorder work.
 - A network file that has lost its pairs, its dates or a threshold is refused as damaged, and left
-  as it is. The file has no checksum, so an edit that leaves a valid network isn't noticed. That
-  includes deleting one pair, or one movement, which makes its pair count as failed.
+  as it is.
 - An option that's given twice is refused, so a run takes one file of dates and one of results.
 - A date or an identical result may be given again. A different result for a finished pair is
   refused, so a reprocessed pair can't replace the first attempt.
 - A result is taken for a pair that was never ordered, so that an archive can be loaded. Both of its
   dates have to be known, or given in the same run, and the earlier one has to come first.
-- Dates may arrive in any order, including ones that are older than the rest.
+- A result with no quality is refused, even if it has no movement. It may be a row that's yet to be
+  filled in, and a failure couldn't be taken back.
+- Dates may arrive in any order, including ones that are older than the rest. The order in which
+  results were given changes no chance.
 - A pending pair stays pending until it has a result. Repeating a run orders a further batch.
 - Movement is rounded to 0.001 mm, and quality to six places. A movement of more than a kilometer is
   refused, as a "no data" marker or a mistake in the units.

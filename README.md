@@ -62,7 +62,8 @@ Pairs that worked, by gap:
 and `show` take `--json`.
 
 In the results, quality is from 0 to 1, and movement is from the first date to the second. For a
-comparison that failed or was lost, leave the movement empty, or write NaN.
+comparison that failed or was lost, leave the movement empty, or write NaN, and give a quality of 0
+if it has none. A result can't be changed later, so don't pass a file that's still being written.
 
 | Option of `run` | At first | Meaning. Each is remembered until you change it |
 |-|-|-|
@@ -71,7 +72,8 @@ comparison that failed or was lost, leave the movement empty, or write NaN.
 | `--min-chance` | 0 | No pair is ordered that's less likely to work than this percentage |
 
 **If your site has snow, try `--min-chance 10`.** Without it, dates that can never connect keep
-their priority, and retrying them can leave no budget for checks.
+their priority, and retrying them can leave no budget for checks. With it, a long run of failures can
+stop all orders. If dates stay unconnected while budget goes unspent, lower it.
 
 It exits with 1 if the network file can't be read or saved, and with 2 for bad input, in which case
 nothing changes. 3 means that the report couldn't be printed. The run was saved, so use `show`.
@@ -123,8 +125,9 @@ running out of memory.
 **Only tested:**
 - Parsing the input, the error messages and the exit codes.
 - The text form of the report, and the counts in both forms.
-- The movement figures, the chances, and the choice of which pair to blame or to order, including
-  whether a check is ordered at all.
+- The movement figures, and the choice of which pair to blame or to order, including whether a check
+  is ordered at all.
+- The chances, and comparing one with a `--min-chance` above 0. The proofs take that answer as given.
 - That a file which was saved is never refused, and that a run is saved whole despite a crash or
   another run at the same time.
 
