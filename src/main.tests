@@ -18,6 +18,8 @@ fn write_results(rows: [Str]) {
   write_file("results", "first,second,quality,movement_mm\n{rows.join("\n")}\n")
 }
 
+fn success(stdout: Str) -> CommandResult { CommandResult { stdout } }
+
 fn refusal(exit_code: u8, message: Str) -> CommandResult {
   CommandResult { exit_code, stderr: "pairnet: {message}\n" }
 }
@@ -296,6 +298,95 @@ test "the report can be JSON" with scenarios {
       ].join("")
     expect run_command("show net --json").stdout
       .contains(`"next":[],"pending":[{"first":"2026-04-13","second":"2026-04-25"}]`)
+  })
+}
+
+test "a pair that only a suspect vouches for is unchecked, and gets a check" with scenarios {
+  with_network(() => {
+    write_file("dates", "{spring}2026-05-19\n")
+    write_results([
+      "2026-04-01,2026-04-13,0.8,0",
+      "2026-04-01,2026-04-25,0.8,28",
+      "2026-04-13,2026-04-25,0.8,28",
+      "2026-04-13,2026-05-07,0.8,0",
+      "2026-04-13,2026-05-19,0.8,0",
+      "2026-04-25,2026-05-07,0.8,0",
+      "2026-04-25,2026-05-19,0.8,0",
+      "2026-05-07,2026-05-19,0.8,0",
+      "2026-04-01,2026-05-19,0.1,",
+    ])
+    expect run_command("run net --budget 5 --dates dates --results results") == success("""
+      5 dates. Pairs: 7 accepted (2 unchecked), 1 suspect, 1 failed, 1 pending.
+
+      Next pairs to process:
+        2026-04-01 2026-05-07  36 days  check  67% likely to work
+
+      Suspect pairs:
+        2026-04-13 2026-04-25  off in 2 of 3 triangles, by up to 28.000 mm
+
+      Unchecked pairs:
+        2026-04-01 2026-04-13
+        2026-04-01 2026-04-25
+
+      Movement since 2026-04-01, in mm:
+        2026-04-01   0.000
+        2026-04-13   9.333
+        2026-04-25  18.667
+        2026-05-07  14.000
+        2026-05-19  14.000
+
+      Pairs that worked, by season:
+        Mar-May  8 of 9
+
+      Pairs that worked, by gap:
+        8-14 days   4 of 4
+        15-30 days  3 of 3
+        31-60 days  1 of 2
+
+      """)
+    expect run_command("show net --json").stdout.contains(
+      [
+        `"worst_miss_mm":28.000}}],"unchecked":[{"first":"2026-04-01","second":"2026-04-13"},`,
+        `{"first":"2026-04-01","second":"2026-04-25"}],"history":`,
+      ].join("")
+    )
+  })
+}
+
+test "unchecked pairs are listed, even if no check is left to order" with scenarios {
+  with_network(() => {
+    write_results([
+      "2026-04-01,2026-04-13,0.8,0",
+      "2026-04-13,2026-04-25,0.8,0",
+      "2026-04-25,2026-05-07,0.8,0",
+      "2026-04-01,2026-05-07,0.8,28",
+      "2026-04-01,2026-04-25,0.1,",
+      "2026-04-13,2026-05-07,0.1,",
+    ])
+    expect run_command("run net --budget 5 --dates spring --results results") == success("""
+      4 dates. Pairs: 4 accepted (4 unchecked), 0 suspect, 2 failed, 0 pending.
+
+      Unchecked pairs:
+        2026-04-01 2026-04-13
+        2026-04-01 2026-05-07
+        2026-04-13 2026-04-25
+        2026-04-25 2026-05-07
+
+      Movement since 2026-04-01, in mm:
+        2026-04-01   0.000
+        2026-04-13   7.000
+        2026-04-25  14.000
+        2026-05-07  21.000
+
+      Pairs that worked, by season:
+        Mar-May  4 of 6
+
+      Pairs that worked, by gap:
+        8-14 days   3 of 3
+        15-30 days  0 of 2
+        31-60 days  1 of 1
+
+      """)
   })
 }
 
