@@ -169,8 +169,8 @@ fn Team.judge_orders(edit self, report: Report, accepted: [Pair], budget: Int, o
 
   expect report.next.size == budget or @joining_pairs(accepted).is_empty()
 
-  // Budget is only left over if no accepted pair could have had its first triangle.
-  unchecked = accepted.filter(pair => not @completes_triangle(pair))
+  // Budget is only left over if no unchecked pair could have had a check.
+  unchecked = accepted.filter(pair => not @is_in_triangle_of(pair, accepted + @waiting))
   expect report.next.size == budget
     or unchecked.all(
       pair => not @other_sides(pair)
@@ -203,11 +203,8 @@ fn Team.joining_pairs(self, accepted: [Pair]) -> List<Pair> {
   })
 }
 
-fn Team.completes_triangle(self, pair: Pair) -> Bool {
-  live = @worked().keys() + @waiting
-  @dates.any(third => {
-    [pair.first, pair.second].all(end => end != third and live.has(Pair.between(end, third)))
-  })
+fn Team.is_in_triangle_of(self, pair: Pair, sides: [Pair]) -> Bool {
+  @other_sides(pair).any(((a, b)) => sides.has(a) and sides.has(b))
 }
 
 // The text has to say all that the report holds, and nothing else. Only its spacing is ignored.
@@ -270,7 +267,7 @@ fn Team.run(edit self, edit network: Network, budget: SmallBudget) {
   expect report.counts == Counts {
     dates: @dates.size,
     accepted: accepted.size,
-    unchecked: accepted.count(pair => not Team { ..self, waiting: [] }.completes_triangle(pair)),
+    unchecked: accepted.count(pair => not @is_in_triangle_of(pair, accepted)),
     suspect: suspects.size,
     failed: @finished.size - @worked().size,
     pending: @waiting.size,
