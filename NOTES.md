@@ -16,10 +16,6 @@
 - **Should the network file have a checksum?** It has none, so that edit is possible, but an
   accidental one that leaves a valid network isn't noticed. A pair that's deleted is ordered again,
   and one whose movement is deleted counts as failed.
-- **Should a pair that no triangle can reach be checked another way?** It stays unchecked, even with
-  budget to spare, and the report only counts such pairs. So four pairs in a loop that's off by 28
-  mm are all accepted if both diagonals failed. We could order two pairs for a check, test longer
-  loops, or mark the dates that rest on an unchecked pair.
 - **Should the shortest gap win where everything works?** A pair gains from each season and month
   that it touches, so one of 60 days can then be chosen over one of 12. Counting a season once for
   each date mostly ends that, but wasted more pairs on made-up sites where long gaps fail.
@@ -41,6 +37,8 @@
    not at all.
 7. The history leaves out no accepted pair's dates, and never splits dates that such pairs join.
 8. The pairs that a run prints as next are just the ones that it saved as newly pending.
+9. Every accepted pair is either in a triangle of three accepted pairs or listed as unchecked, and
+   never both.
 
 ## Other rules that a user would notice
 - `init` never replaces a file, and `run` never starts one, so a mistyped name can't reorder work.
@@ -62,6 +60,9 @@
 - Changing a threshold judges all earlier results again.
 - For learning, a suspect pair counts as having worked. A pair counts in the season of each of its
   dates.
-- A pair is checked until it's in one triangle, and a suspect until it's in two. A pending pair is
-  checked only if it's at least 50% likely to work. A check is always one new pair, so a pair that
-  would need two more to make a triangle stays unchecked.
+- An accepted pair gets checks until it's in a triangle of three accepted pairs, and a suspect until
+  it's in two triangles. A pending pair gets one only if it's at least 50% likely to work.
+- A check is always one new pair, so a pair that would need two more to make a triangle stays
+  unchecked, even with budget to spare.
+- Loops longer than a triangle aren't tested. So four pairs in a loop that doesn't add up are all
+  accepted, and listed as unchecked, if both diagonals failed.

@@ -82,8 +82,8 @@ nothing changes. 3 means that the report couldn't be printed. The run was saved,
 
 - **Suspects.** In a triangle that doesn't add up, the suspect is the pair that fails the largest
   share of its triangles, along with any that tie. Later results can clear it. A pair that worked
-  and isn't suspect is *accepted*. It's *unchecked* if it's in no triangle. An error can't be seen
-  there, or where two errors cancel in a triangle.
+  and isn't suspect is *accepted*. It's listed as *unchecked* unless it's in a triangle of three
+  accepted pairs. An error can go unseen in an unchecked pair, or where two cancel in a triangle.
 - **History.** Each connected group of dates is fitted by least squares, weighted by quality, and
   starts from zero at its own first date.
 - **Learning.** A pair's chance comes from how earlier pairs did that share its seasons, months, gap
@@ -102,6 +102,8 @@ nothing changes. 3 means that the report couldn't be printed. The run was saved,
   keeps the movement and the quality that were recorded for it.
 - No triangle of accepted pairs is off by more than the tolerance, and every suspect is in a
   triangle that is.
+- The pairs that are listed as unchecked are just the accepted ones that are in no triangle of three
+  accepted pairs.
 
 **The orders**
 - A batch has no finished or pending pair, has none twice, and never exceeds `--budget`. It has no

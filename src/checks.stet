@@ -1,12 +1,11 @@
 // Orders extra pairs that complete a triangle around a pair that needs checking.
 import time { Date }
-import ./closure { Review, Tally }
+import ./closure { Review }
 import ./network { Network }
 import ./outlook { Outlook }
 import ./pair { Pair, in_date_order }
 
-// One triangle checks a pair. A suspect gets a second, which either clears it or confirms it.
-const triangles_for_a_pair = 1
+// A suspect gets a second triangle, which either clears it or confirms it.
 const triangles_for_a_suspect = 2
 
 // Checking a pending pair saves a round of waiting, but is wasted if that pair fails.
@@ -52,9 +51,14 @@ pub fn order(edit network: Network, review: Review, outlook: Outlook, budget: In
 }
 
 fn needs_check(pair: Pair, review: Review, supports: Supports) -> Bool {
-  tally = review.tallies.get(pair) else Tally {}
-  wanted = if review.suspects.has(pair) { triangles_for_a_suspect } else { triangles_for_a_pair }
-  tally.closed + tally.failed < wanted and not supports.awaits_triangle(pair)
+  lacks_triangle = if review.suspects.has(pair) {
+    tally = review.tallies[pair]
+    tally.closed + tally.failed < triangles_for_a_suspect
+  } else {
+    review.unchecked.has(pair) or supports.pending.has(pair)
+  }
+
+  lacks_triangle and not supports.awaits_triangle(pair)
 }
 
 // How many pairs a new triangle can be expected to check.

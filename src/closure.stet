@@ -9,7 +9,12 @@ pub data Tally { closed: Int = 0, failed: Int = 0, worst_miss: Millimeters = 0 }
 pub Tally is Json { worst_miss as "worst_miss_mm" }
 
 // Each comparison that worked is either accepted or suspect. One in no triangle has no tally.
-pub data Review { accepted: Map<Pair, Measurement>, suspects: Set<Pair>, tallies: Map<Pair, Tally> }
+pub data Review {
+  accepted: Map<Pair, Measurement>,
+  unchecked: Set<Pair>,  // accepted, but in no triangle of three accepted pairs
+  suspects: Set<Pair>,
+  tallies: Map<Pair, Tally>,
+}
 
 // `early` and `late` meet at the middle date, and `whole` spans them both.
 pub data Triangle { early: Pair, late: Pair, whole: Pair }
@@ -21,6 +26,11 @@ spec fn Triangle.is_in(self, measured: Map<Pair, Measurement>) -> Bool {
 
 spec fn Triangle.has_side(self, pair: Pair) -> Bool {
   pair == @early or pair == @late or pair == @whole
+}
+
+pub spec fn is_unchecked(pair: Pair, accepted: Map<Pair, Measurement>) -> Bool {
+  accepted.has(pair)
+    and not any triangle: Triangle { triangle.has_side(pair) and triangle.is_in(accepted) }
 }
 
 // Whether all three sides were measured, and they don't add up.
@@ -58,6 +68,10 @@ pub fn Review.of(network: Network) -> Review {
     }
   }
 
+  claim every pair: Pair {
+    result.unchecked.has(pair) == is_unchecked(pair, result.accepted)
+  }
+
   review(network.measurements(), network.thresholds.tolerance)
 }
 
@@ -75,6 +89,10 @@ fn review(measured: Map<Pair, Measurement>, tolerance: Tolerance) -> Review {
     }
   }
 
+  claim every pair: Pair {
+    result.unchecked.has(pair) == is_unchecked(pair, result.accepted)
+  }
+
   triangles = find_triangles(measured)
   tallies = tally(triangles, measured, tolerance)
   failed = triangles.filter(triangle => triangle.miss(measured) > tolerance)
@@ -83,7 +101,8 @@ fn review(measured: Map<Pair, Measurement>, tolerance: Tolerance) -> Review {
   }
 
   suspects = find_suspects(failed, tallies)
-  Review { accepted: measured.filter((pair, _) => not suspects.has(pair)), suspects, tallies }
+  accepted = measured.filter((pair, _) => not suspects.has(pair))
+  Review { accepted, unchecked: find_unchecked(triangles, accepted), suspects, tallies }
 }
 
 fn Triangle.sides(self) -> List<Pair> { [@early, @late, @whole] }
@@ -140,6 +159,27 @@ fn tally(
   }
 
   tallies
+}
+
+fn find_unchecked(triangles: [Triangle], accepted: Map<Pair, Measurement>) -> Set<Pair> {
+  claim every pair: Pair {
+    result.has(pair)
+      == (accepted.has(pair)
+        and not any triangle in triangles { triangle.has_side(pair) and triangle.is_in(accepted) })
+  }
+
+  var checked = Set<Pair>()
+  for at, triangle in triangles {
+    invariant every pair: Pair {
+      checked.has(pair)
+        == any done in triangles[..at] { done.has_side(pair) and done.is_in(accepted) }
+    }
+
+    sides = triangle.sides()
+    if sides.all(side => accepted.has(side)) { checked.extend(sides) }
+  }
+
+  Set.of(accepted.keys()).difference(checked)
 }
 
 fn find_suspects(failed: [Triangle], tallies: Map<Pair, Tally>) -> Set<Pair> {

@@ -290,6 +290,7 @@ test "the report can be JSON" with scenarios {
         `{"counts":{"dates":3,"accepted":1,"unchecked":1,"suspect":0,"failed":0,"pending":1},`,
         `"next":[{"pair":{"first":"2026-04-13","second":"2026-04-25"},`,
         `"reason":"reconnect","chance_percent":89}],"pending":[],"suspects":[],`,
+        `"unchecked":[{"first":"2026-04-01","second":"2026-04-13"}],`,
         `"history":[{"points":[{"date":"2026-04-01","movement_mm":0.000},`,
         `{"date":"2026-04-13","movement_mm":-2.000}]}],"unconnected":["2026-04-25"],`,
         `"seasons":[{"name":"Mar-May","tried":1,"worked":1}],`,

@@ -2,7 +2,7 @@
 import json { Json }
 import time { Date }
 import unicode
-import ./closure { Review, Tally }
+import ./closure { Review, Tally, is_unchecked }
 import ./groups { is_chained, is_in_a_pair }
 import ./history { History, Segment }
 import ./network { Network, Progress }
@@ -15,6 +15,7 @@ pub data Report {
   next: List<Order>,
   pending: List<Pair>,  // from earlier runs
   suspects: List<Suspect>,
+  unchecked: List<Pair>,  // accepted, but in no triangle of three accepted pairs
   history: List<Segment>,
   unconnected: List<Date>,  // in no accepted pair, so not even a zero is reported for them
   seasons: List<Lesson>,
@@ -23,7 +24,7 @@ pub data Report {
 
 pub Report is Json
 
-// `unchecked` counts the accepted pairs that are in no triangle.
+// `accepted` includes the unchecked pairs.
 pub data Counts {
   dates: Int,
   accepted: Int,
@@ -66,6 +67,10 @@ pub fn Report.of(network: Network, batch: Batch) -> Report {
 
   claim result.suspects.map(suspect => suspect.pair)
     == in_date_order(Review.of(network).suspects.keys())
+  claim every pair: Pair {
+    result.unchecked.has(pair) == is_unchecked(pair, Review.of(network).accepted)
+  }
+
   claim every segment in result.history {
     every a in segment.points, b in segment.points {
       is_chained(Review.of(network).accepted.keys(), a.date, b.date)
@@ -99,6 +104,7 @@ pub fn Report.of(network: Network, batch: Batch) -> Report {
     pending: in_date_order(network.pending().filter(pair => not ordered_now.has(pair))),
     suspects: in_date_order(review.suspects.keys())
       .map(pair => Suspect { pair, triangles: review.tallies[pair] }),
+    unchecked: in_date_order(review.unchecked.keys()),
     history: movement.segments,
     unconnected: movement.unconnected,
     seasons: Season.all.filter_map(season => lesson(outlook, :season(season), season.label)),
@@ -110,7 +116,7 @@ fn count(network: Network, review: Review) -> Counts {
   Counts {
     dates: network.dates.size,
     accepted: review.accepted.size,
-    unchecked: review.accepted.count((pair, _) => not review.tallies.has(pair)),
+    unchecked: review.unchecked.size,
     suspect: review.suspects.size,
     failed: network.pairs.count(
       (pair, progress) => progress is :finished(_) and network.measurement(pair) is none
@@ -144,8 +150,9 @@ pub fn Report.to_json(self) -> Text {
 pub fn Report.to_text(self) -> Text {
   @counts.to_text()
     + orders_text(@next)
-    + section("Still pending from earlier runs", @pending, [], pair => ["{pair}"])
+    + pairs_text("Still pending from earlier runs", @pending)
     + suspects_text(@suspects)
+    + pairs_text("Unchecked pairs", @unchecked)
     + @history.map(segment => segment_text(segment)).join("")
     + unconnected_text(@unconnected)
     + lessons_text("Pairs that worked, by season", @seasons)
@@ -167,6 +174,8 @@ fn orders_text(next: [Order]) -> Text {
     ]
   })
 }
+
+fn pairs_text(title: Str, pairs: [Pair]) -> Text { section(title, pairs, [], pair => ["{pair}"]) }
 
 fn suspects_text(suspects: [Suspect]) -> Text {
   section("Suspect pairs", suspects, [], suspect => {

@@ -232,6 +232,7 @@ fn judge_text(report: Report) {
     "{entry.pair} off in {tally.failed} of {total}, by up to {tally.worst_miss} mm"
   }))
 
+  expected += titled("Unchecked pairs", report.unchecked.map(pair => "{pair}"))
   for segment in report.history {
     rows = segment.points.map(point => "{point.date} {point.movement}")
     expected += titled("Movement since {segment.points[0].date}, in mm", rows)
@@ -258,6 +259,8 @@ fn Team.run(edit self, edit network: Network, budget: SmallBudget) {
   report = Report.of(network, batch)
   suspects = report.suspects.map(suspect => suspect.pair)
   accepted = @worked().keys().filter(pair => not suspects.has(pair))
+  unchecked = accepted.filter(pair => not @is_in_triangle_of(pair, accepted))
+  expect report.unchecked == unchecked.sorted_by(pair => "{pair}")
   @judge_suspects(report)
   @judge_history(report, accepted)
   @judge_movements(report, accepted)
@@ -267,7 +270,7 @@ fn Team.run(edit self, edit network: Network, budget: SmallBudget) {
   expect report.counts == Counts {
     dates: @dates.size,
     accepted: accepted.size,
-    unchecked: accepted.count(pair => not @is_in_triangle_of(pair, accepted)),
+    unchecked: unchecked.size,
     suspect: suspects.size,
     failed: @finished.size - @worked().size,
     pending: @waiting.size,
@@ -341,6 +344,6 @@ test "a long report is printed whole" {
   batch = plan.order_batch(edit network, 100)
   report = Report.of(network, batch)
   expect (report.next.size, report.pending.size, report.history.size) == (100, 100, 100)
-  expect (report.suspects.size, report.unconnected.size) == (300, 400)
+  expect (report.suspects.size, report.unchecked.size, report.unconnected.size) == (300, 100, 400)
   judge_text(report)
 }
