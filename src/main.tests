@@ -391,6 +391,80 @@ test "unchecked pairs are listed, even if no check is left to order" with scenar
   })
 }
 
+test "a no-data marker is a failed comparison, and not a movement" with scenarios {
+  with_network(() => {
+    write_file("dates", "2026-04-01\n2026-04-13\n2026-04-25\n")
+    write_results(["2026-04-01,2026-04-13,0.8,-2", "2026-04-13,2026-04-25,0.6,-9999"])
+    expect run_command("run net --budget 3 --dates dates --results results") == success("""
+      3 dates. Pairs: 1 accepted (1 unchecked), 0 suspect, 1 failed, 1 pending.
+
+      Next pairs to process:
+        2026-04-01 2026-04-25  24 days  reconnect  63% likely to work
+
+      Unchecked pairs:
+        2026-04-01 2026-04-13
+
+      Movement since 2026-04-01, in mm:
+        2026-04-01   0.000
+        2026-04-13  -2.000
+
+      Dates with no accepted pair, so their movement is unknown:
+        2026-04-25
+
+      Pairs that worked, by season:
+        Mar-May  1 of 2
+
+      Pairs that worked, by gap:
+        8-14 days  1 of 2
+
+      """)
+  })
+}
+
+test "a marker that's already recorded has failed too, and may be given again" with scenarios {
+  with_network(() => {
+    saved = [
+      `{"thresholds":{"min_quality":0.300000,"tolerance":5.000,"min_chance":0},`,
+      `"dates":["2026-04-01","2026-04-13","2026-04-25","2026-05-07"],"pairs":[`,
+      `[{"first":"2026-04-01","second":"2026-04-13"},`,
+      `{"finished":{"quality":0.800000,"movement":-9998.999}}],`,
+      `[{"first":"2026-04-13","second":"2026-04-25"},`,
+      `{"finished":{"quality":0.600000,"movement":9999.000}}],`,
+      `[{"first":"2026-04-25","second":"2026-05-07"},`,
+      `{"finished":{"quality":0.700000,"movement":-32768.000}}]]}`,
+      "\n",
+    ].join("")
+    write_file("net", saved)
+    write_results([
+      "2026-04-01,2026-04-13,0.8,-9998.999",
+      "2026-04-13,2026-04-25,0.6,9999",
+      "2026-04-25,2026-05-07,0.7,-32768",
+    ])
+    expect run_command(each("run net --budget 0 --results results", "show net")) == success("""
+      4 dates. Pairs: 1 accepted (1 unchecked), 0 suspect, 2 failed, 0 pending.
+
+      Unchecked pairs:
+        2026-04-01 2026-04-13
+
+      Movement since 2026-04-01, in mm:
+        2026-04-01      0.000
+        2026-04-13  -9998.999
+
+      Dates with no accepted pair, so their movement is unknown:
+        2026-04-25
+        2026-05-07
+
+      Pairs that worked, by season:
+        Mar-May  1 of 3
+
+      Pairs that worked, by gap:
+        8-14 days  1 of 3
+
+      """)
+    expect read_file("net") == saved
+  })
+}
+
 table Concurrent | arguments: Str {
   order          | "run net --budget 2 --dates spring"
   record         | "run net --budget 1 --dates spring --results results"
