@@ -1,11 +1,11 @@
-import ./pair { Movement }
+import ./network { GroundMovement }
 import ./samples { Image, pair_of }
 
 // The ground sinks by 2 mm between images, and `errors` are added to that.
 fn measure(pairs: [(Int, Int)], errors: [(Int, Int, Int)]) -> Map<Pair, Measurement> {
   Map.of(pairs, ((a, b)) => {
     error = errors.filter(wrong => wrong.0 == a and wrong.1 == b).sum(wrong => wrong.2)
-    (pair_of(a, b), Measurement { quality: 1, movement: Movement(-2 * (b - a) + error) })
+    (pair_of(a, b), Measurement { quality: 1, movement: GroundMovement(-2 * (b - a) + error) })
   })
 }
 

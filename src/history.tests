@@ -1,8 +1,7 @@
-import ./network { MinQuality }
-import ./pair { Movement }
+import ./network { GroundMovement, MinQuality }
 import ./samples { Image, day, days, pair_of, reached }
 
-fn movements(measured: [(Int, Int, MinQuality, Movement)]) -> List<Millimeters> {
+fn movements(measured: [(Int, Int, MinQuality, GroundMovement)]) -> List<Millimeters> {
   accepted = Map.of(measured, ((a, b, quality, movement)) => {
     (pair_of(a, b), Measurement { quality, movement })
   })
@@ -17,11 +16,14 @@ test "a triangle's small error is shared out, most of all to its poorest pair" {
   expect movements([(0, 1, 1, -3), (1, 2, 1, -3), (0, 2, 0.5, -10)]) == [0, -4, -8]
 }
 
+// Two of these can differ by any movement that can be accepted.
+type Level = Millimeters where 0 <= it < 9999
+
 test "exact pairs give the true movement, for just the dates that they connect" (
   drawn: List<(Image, Image, MinQuality)>,
-  ground: [i16; 7],
+  ground: [Level; 7],
 ) {
-  truth = Map.of_pairs(List.filled_by(7, image => (day(image), Millimeters(ground[image]))))
+  truth = Map.of_pairs(List.filled_by(7, image => (day(image), ground[image])))
   var accepted = Map<Pair, Measurement>()
   for (a, b, quality) in drawn {
     if a == b { continue }

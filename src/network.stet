@@ -1,7 +1,7 @@
 // All that is remembered from one run to the next.
 import json { Json }
 import time { Date }
-import ./pair { Comparison, Fraction, Millimeters, Movement, Pair }
+import ./pair { Comparison, Fraction, Millimeters, Pair }
 
 pub type Progress = pending | finished(Comparison)
 
@@ -15,8 +15,11 @@ pub data Thresholds {
   min_chance: Percent = 0,
 }
 
+// Anything larger is a "no data" marker, such as -9999 or -32768.
+pub type GroundMovement = Millimeters where -9999 < it < 9999
+
 // A comparison that worked.
-pub data Measurement { quality: MinQuality, movement: Movement }
+pub data Measurement { quality: MinQuality, movement: GroundMovement }
 
 pub fn Thresholds.measurement(self, comparison: Comparison) -> Measurement? {
   claim (result is not none)

@@ -1,12 +1,26 @@
 // Plays out a team's runs, and judges each report by the spec's words.
 import time
 import ./network { MinQuality, Tolerance }
-import ./pair { Comparison, Millimeters }
+import ./pair { Comparison, Millimeters, Movement }
 import ./plan
 import ./samples { Image, day, pair_of, reached }
 
-type Outcome = right | slightly_off | cycle_too_high | cycle_too_low | poor | no_number
+type Outcome =
+  | right
+  | slightly_off
+  | cycle_too_high
+  | cycle_too_low
+  | poor
+  | no_number
+  | marker(Marker)
+
 type SmallBudget = Int where 0 <= it <= 5
+
+table Marker | movement: Movement {
+  low        | -9999
+  high       | 9999
+  lowest     | -1_000_000
+}
 
 // Some thresholds are just on a quality or an error that an Outcome has.
 table Standard | min_quality: MinQuality | tolerance: Tolerance {
@@ -43,6 +57,7 @@ fn Team.finish(edit self, edit network: Network, pair: Pair, outcome: Outcome) {
   comparison = match outcome {
     :poor => Comparison { quality: 0.1, movement: Millimeters(movement) }
     :no_number => Comparison { quality: 0.9, movement: none }
+    :marker(marker) => Comparison { quality: 1, movement: marker.movement }
     else => Comparison { quality: 0.7, movement: Millimeters(movement) }
   }
 
@@ -54,8 +69,9 @@ fn Team.finish(edit self, edit network: Network, pair: Pair, outcome: Outcome) {
 fn Team.worked(self) -> Map<Pair, Millimeters> {
   var worked = Map<Pair, Millimeters>()
   for pair, comparison in @finished {
-    if comparison.quality >= @standard.min_quality {
-      worked[pair] = comparison.movement else continue
+    movement = comparison.movement else continue
+    if comparison.quality >= @standard.min_quality and movement.abs() < 9999 {
+      worked[pair] = movement
     }
   }
 
