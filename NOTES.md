@@ -11,8 +11,8 @@
   The report doesn't say that pairs were held back. It could, or each batch could try one anyway.
 - **Should a team be able to withdraw a result or a date?** It can't, by rule 6. But a results file
   that's cut short in its last number, as from -12.5 to -1, is recorded as it stands, and the whole
-  file is then refused. A no-data marker such as -9999 is taken as a movement. A mistyped date is
-  tried with every other date. The only remedy is to edit the network file.
+  file is then refused. A mistyped date is tried with every other date. The only remedy is to edit
+  the network file.
 - **Should the network file have a checksum?** It has none, so that edit is possible, but an
   accidental one that leaves a valid network isn't noticed. A pair that's deleted is ordered again,
   and one whose movement is deleted counts as failed.
@@ -39,6 +39,7 @@
 8. The pairs that a run prints as next are just the ones that it saved as newly pending.
 9. Every accepted pair is either in a triangle of three accepted pairs or listed as unchecked, and
    never both.
+10. No movement of 9,999 mm or more, either way, is accepted.
 
 ## Other rules that a user would notice
 - `init` never replaces a file, and `run` never starts one, so a mistyped name can't reorder work.
@@ -56,6 +57,8 @@
 - A pending pair stays pending until it has a result. Repeating a run orders a further batch.
 - Movement is rounded to 0.001 mm, and quality to six places. A movement of more than a kilometer is
   refused, as a "no data" marker or a mistake in the units.
+- A movement that rounds to 9,999 mm or more, up to a kilometer, counts as a failure, for learning
+  too. It's kept as it was given, so the same row may be given again.
 - A quality that equals the minimum works, and a triangle that's off by just the tolerance closes.
 - Changing a threshold judges all earlier results again.
 - For learning, a suspect pair counts as having worked. A pair counts in the season of each of its

@@ -63,7 +63,10 @@ and `show` take `--json`.
 
 In the results, quality is from 0 to 1, and movement is from the first date to the second. For a
 comparison that failed or was lost, leave the movement empty, or write NaN, and give a quality of 0
-if it has none. A result can't be changed later, so don't pass a file that's still being written.
+if it has none. A movement of 9,999 mm or more, either way, is taken as a no-data marker, so that
+comparison has failed too, whatever its quality.
+
+A result can't be changed later, so don't pass a file that's still being written.
 
 | Option of `run` | At first | Meaning. Each is remembered until you change it |
 |-|-|-|
@@ -98,8 +101,8 @@ nothing changes. 3 means that the report couldn't be printed. The run was saved,
 - Two dates are in the same movement history just when a chain of accepted pairs joins them. Every
   accepted pair's dates are there, each once and in order. The dates that are listed as having no
   accepted pair are just those that have none.
-- A pair is accepted just when it finished with a movement and enough quality, and isn't suspect. It
-  keeps the movement and the quality that were recorded for it.
+- A pair is accepted just when it finished with enough quality and a movement of less than 9,999 mm
+  either way, and isn't suspect. It keeps the movement and the quality that were recorded for it.
 - No triangle of accepted pairs is off by more than the tolerance, and every suspect is in a
   triangle that is.
 - The pairs that are listed as unchecked are just the accepted ones that are in no triangle of three

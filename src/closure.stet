@@ -51,8 +51,7 @@ pub fn Review.of(network: Network) -> Review {
     result.accepted.has(pair)
       == (not result.suspects.has(pair)
         and network.pairs.get(pair) is some(:finished(comparison))
-        and comparison.quality >= network.thresholds.min_quality
-        and comparison.movement is not none)
+        and network.thresholds.has_worked(comparison))
   }
 
   // The next claim is about these movements, so none may be adjusted to make a triangle close.

@@ -21,15 +21,22 @@ pub type GroundMovement = Millimeters where -9999 < it < 9999
 // A comparison that worked.
 pub data Measurement { quality: MinQuality, movement: GroundMovement }
 
+// Whether the comparison has enough quality, and a movement of less than 9,999 mm either way.
+pub spec fn Thresholds.has_worked(self, comparison: Comparison) -> Bool {
+  comparison.quality >= @min_quality
+    and comparison.movement is some(movement)
+    and -9999 < movement < 9999
+}
+
 pub fn Thresholds.measurement(self, comparison: Comparison) -> Measurement? {
-  claim (result is not none)
-    == (comparison.quality >= @min_quality and comparison.movement is not none)
+  claim (result is not none) == @has_worked(comparison)
   claim if result is some(measured) {
     comparison.movement == measured.movement and comparison.quality == measured.quality
   }
 
   if comparison.quality < @min_quality { return none }
-  Measurement { quality: comparison.quality, movement: try comparison.movement }
+  movement = try GroundMovement.of(try comparison.movement)
+  Measurement { quality: comparison.quality, movement }
 }
 
 pub type Network {
@@ -143,9 +150,7 @@ pub fn Network.measurements(self) -> Map<Pair, Measurement> {
 
 pub fn Network.measurement(self, pair: Pair) -> Measurement? {
   claim (result is not none)
-    == (@pairs.get(pair) is some(:finished(recorded))
-      and recorded.quality >= @thresholds.min_quality
-      and recorded.movement is not none)
+    == (@pairs.get(pair) is some(:finished(recorded)) and @thresholds.has_worked(recorded))
   claim if result is some(measured) { @has_recorded(pair, measured) }
 
   some(:finished(comparison)) = @pairs.get(pair) else return none
