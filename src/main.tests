@@ -465,6 +465,45 @@ test "a marker that's already recorded has failed too, and may be given again" w
   })
 }
 
+test "a results file that's cut short is refused, so the whole one can follow" with scenarios {
+  with_network(() => {
+    write_file("dates", "2026-04-01\n2026-04-13\n2026-04-25")
+    expect run_command("run net --budget 0 --dates dates").exit_code == 0
+    saved = read_file("net")
+    write_results(["2026-04-01,2026-04-13,0.8,-2", "2026-04-13,2026-04-25,0.6,-12.5"])
+    whole = read_file("results") else panic("it was just written")
+    write_file("cut", whole.trim_suffix("2.5\n"))
+    expect run_command("run net --budget 1 --results cut") == refusal(
+      2,
+      "cut: line 3: the file may be cut short. If it's whole, add a line break after its last row",
+    )
+    expect read_file("net") == saved
+
+    expect run_command("run net --budget 1 --results results") == success("""
+      3 dates. Pairs: 2 accepted (2 unchecked), 0 suspect, 0 failed, 1 pending.
+
+      Next pairs to process:
+        2026-04-01 2026-04-25  24 days  check  86% likely to work
+
+      Unchecked pairs:
+        2026-04-01 2026-04-13
+        2026-04-13 2026-04-25
+
+      Movement since 2026-04-01, in mm:
+        2026-04-01    0.000
+        2026-04-13   -2.000
+        2026-04-25  -14.500
+
+      Pairs that worked, by season:
+        Mar-May  2 of 2
+
+      Pairs that worked, by gap:
+        8-14 days  2 of 2
+
+      """)
+  })
+}
+
 table Concurrent | arguments: Str {
   order          | "run net --budget 2 --dates spring"
   record         | "run net --budget 1 --dates spring --results results"
