@@ -1,3 +1,5 @@
+import ./samples { pair_of }
+
 const header = "first,second,quality,movement_mm\n"
 
 fn comparison_in(cells: Str) -> Comparison {
@@ -43,4 +45,41 @@ test "damaged results are read or refused, and never crash" (position: u16, new_
   }
 
   expect results.size <= 2
+}
+
+// The line that's named, if the file is refused as one that may be cut short.
+fn cut_short_at(text: Str) -> Int? {
+  _ = parse_results(text) catch error {
+    if error.problem.contains("may be cut short") { return error.line }
+  }
+
+  none
+}
+
+type Layout = Int where 0 <= it < 5
+
+// Each layout has another column last.
+fn written_row(cells: [Text], layout: Layout, ending: Str) -> Text {
+  (cells[layout..] + cells[..layout]).join(",") + ending
+}
+
+test "a file that's cut inside a row is refused, and one that's cut after a row is read as written" (
+  comparisons: [Comparison; 3],
+  layout: Layout,
+  has_carriage_returns: Bool,
+) {
+  ending = if has_carriage_returns { "\r\n" } else { "\n" }
+  var text = written_row(["first", "second", "quality", "movement_mm", "job"], layout, ending)
+  var written = List<ResultLine>()
+  for at, comparison in comparisons {
+    (line, pair) = (at + 2, pair_of(at, at + 1))
+    movement = if comparison.movement is some(number) { "{number}" } else { "" }
+    cells: List<Text> = ["{pair.first}", "{pair.second}", "{comparison.quality}", movement, `"a,b"`]
+    row = written_row(cells, layout, ending)
+    for size in 1..row.size { expect cut_short_at(text + row[..size]) == line }
+
+    text += row
+    written.push(ResultLine { line, pair, comparison })
+    expect parse_results(text) == written
+  }
 }
