@@ -9,10 +9,6 @@
 - **Should `--min-chance` be able to stop all orders?** It can, and then nothing more is learned.
   After 294 failures and no success, a lowest chance of 10 ordered nothing for a year of new images.
   The report doesn't say that pairs were held back. It could, or each batch could try one anyway.
-- **Should a team be able to withdraw a result or a date?** It can't, by rule 6. But a results file
-  that's cut short in its last number, as from -12.5 to -1, is recorded as it stands, and the whole
-  file is then refused. A mistyped date is tried with every other date. The only remedy is to edit
-  the network file.
 - **Should the network file have a checksum?** It has none, so that edit is possible, but an
   accidental one that leaves a valid network isn't noticed. A pair that's deleted is ordered again,
   and one whose movement is deleted counts as failed.
@@ -48,6 +44,8 @@
 - An option that's given twice is refused, so a run takes one file of dates and one of results.
 - A date or an identical result may be given again. A different result for a finished pair is
   refused, so a reprocessed pair can't replace the first attempt.
+- A result or a date can't be withdrawn, except by editing the network file. So a mistyped date may
+  be tried with every other date.
 - A result is taken for a pair that was never ordered, so that an archive can be loaded. Both of its
   dates have to be known, or given in the same run, and the earlier one has to come first.
 - A result with no quality is refused, even if it has no movement. It may be a row that's yet to be

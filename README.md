@@ -66,7 +66,10 @@ comparison that failed or was lost, leave the movement empty, or write NaN, and 
 if it has none. A movement of 9,999 mm or more, either way, is taken as a no-data marker, so that
 comparison has failed too, whatever its quality.
 
-A result can't be changed later, so don't pass a file that's still being written.
+A result can't be changed later. So a results file whose last row has no line break after it is
+refused, since it may be cut short. If it's whole, add the line break. This can't catch a cut that
+falls just after a line break, or a cut row that was given one afterward, so don't pass a file that's
+still being written. A blank file, a header alone and a file of dates need no last line break.
 
 | Option of `run` | At first | Meaning. Each is remembered until you change it |
 |-|-|-|

@@ -36,6 +36,14 @@ fn read_rows(text: Str) -> List<ResultLine> {
     }
   }
 
+  // A row that's cut in its last number would still parse, and be recorded for good.
+  if not text.ends_with("\n") {
+    has_rows = reader.next() catch csv.ParseError(_) { true }
+    if not has_rows { return [] }
+    problem = "the file may be cut short. If it's whole, add a line break after its last row"
+    fail BadLine { line: text.count("\n") + 1, problem }
+  }
+
   while reader.next() { results.push(parse_row(reader)) }
   results
 }

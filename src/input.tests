@@ -3,21 +3,20 @@ import ./samples { pair_of }
 const header = "first,second,quality,movement_mm\n"
 
 fn comparison_in(cells: Str) -> Comparison {
-  parse_results("{header}2026-01-01,2026-01-13,{cells}")[0].comparison
+  parse_results("{header}2026-01-01,2026-01-13,{cells}\n")[0].comparison
 }
 
 expect "{parse_dates("\u{feff}2026-01-13\r\n\n 2026-01-01 ")}" == "[2026-01-13, 2026-01-01]"
 expect parse_dates("2026-01-01\n2026-02-30") fails BadLine { line: 2, .. }
 
 test "columns are found by name, and others are ignored" {
-  text =
-    "\u{feff}Quality, job, movement_mm, second, first\r\n\r\n0.8, x, -2.5, 2026-01-13, 2026-01-01"
+  text = "\u{feff}Quality, job, movement_mm, second, first\r\n\r\n0.8, x, -2.5, 2026-01-13, 2026-01-01\r\n"
   [result] = parse_results(text) else panic("there's one row")
   expect "{result.pair}" == "2026-01-01 2026-01-13" and result.line == 3
   expect result.comparison == Comparison { quality: 0.8, movement: -2.5 }
 }
 
-expect parse_results(each("", "\n", header)).is_empty()
+expect parse_results(each("", "\n", "\n ", header, header.trim(), "\n{header.trim()}")).is_empty()
 expect parse_results("first,second,quality\n") fails BadLine { line: 1, .. }
 expect comparison_in("0.12345678,-1.23456e1") == Comparison { quality: 0.123457, movement: -12.346 }
 expect comparison_in(each("0,", "0,NaN")) == Comparison { quality: 0, movement: none }
@@ -32,7 +31,7 @@ test "a bad row is refused, with its line" {
   expect comparison_in(each("1,-inf", "1,-", "1,--nan")) fails BadLine { line: 2, .. }
   expect comparison_in(each("1", "1,2,3", "1,\"2")) fails BadLine { line: 2, .. }
   first = each("2026-01-13", "2026-01-14", "20260101")
-  expect parse_results("{header}{first},2026-01-13,1,0") fails BadLine { line: 2, .. }
+  expect parse_results("{header}{first},2026-01-13,1,0\n") fails BadLine { line: 2, .. }
 }
 
 test "damaged results are read or refused, and never crash" (position: u16, new_byte: u8?) {
@@ -45,6 +44,10 @@ test "damaged results are read or refused, and never crash" (position: u16, new_
   }
 
   expect results.size <= 2
+}
+
+test "a file that's cut at a line break inside quotes is refused" {
+  expect parse_results("{header}2026-01-01,2026-01-13,0.8,\"-1\n") fails BadLine { line: 2, .. }
 }
 
 // The line that's named, if the file is refused as one that may be cut short.
