@@ -504,6 +504,51 @@ test "a results file that's cut short is refused, so the whole one can follow" w
   })
 }
 
+test "the report says what the lowest chance holds back, and what would allow it" with scenarios {
+  with_network(() => {
+    write_file("dates", "2026-04-01\n2026-04-13\n2026-07-30\n")
+    expect run_command("run net --budget 5 --dates dates --min-chance 70") == success("""
+      3 dates. Pairs: 0 accepted (0 unchecked), 0 suspect, 0 failed, 1 pending.
+
+      Next pairs to process:
+        2026-04-01 2026-04-13  12 days  reconnect  82% likely to work
+
+      Held back by --min-chance 70:
+        2 pairs that would join separated dates, up to 59% likely to work
+
+      Dates with no accepted pair, so their movement is unknown:
+        2026-04-01
+        2026-04-13
+        2026-07-30
+
+      """)
+    expect run_command("show net --json").stdout
+      == [
+        `{"counts":{"dates":3,"accepted":0,"unchecked":0,"suspect":0,"failed":0,"pending":1},`,
+        `"next":[],"held_back":{"pairs":2,"best_chance_percent":59},`,
+        `"pending":[{"first":"2026-04-01","second":"2026-04-13"}],"suspects":[],"unchecked":[],`,
+        `"history":[],"unconnected":["2026-04-01","2026-04-13","2026-07-30"],`,
+        `"seasons":[],"gaps":[]}`,
+        "\n",
+      ].join("")
+
+    expect run_command("run net --budget 5 --min-chance 60").stdout
+      .contains("1 pending.\n\nHeld back by --min-chance 60:\n  2 pairs")
+    allowed = run_command("run net --budget 5 --min-chance 59").stdout
+    expect allowed.contains("2026-04-13 2026-07-30  108 days") and not allowed.contains("Held back")
+  })
+}
+
+test "one pair that's held back is \"1 pair\", and its chance is rounded down" with scenarios {
+  with_network(() => {
+    // With no results, 12 days has a chance of 81.98%.
+    write_file("dates", "2026-04-01\n2026-04-13\n")
+    expect run_command("run net --budget 0 --dates dates --min-chance 82").exit_code == 0
+    expect run_command("show net").stdout
+      .contains("82:\n  1 pair that would join separated dates, up to 81% likely to work\n")
+  })
+}
+
 table Concurrent | arguments: Str {
   order          | "run net --budget 2 --dates spring"
   record         | "run net --budget 1 --dates spring --results results"
