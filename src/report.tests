@@ -1,6 +1,6 @@
 // Plays out a team's runs, and judges each report by the spec's words.
 import time
-import ./network { MinQuality, Tolerance }
+import ./network { MinQuality, Percent, Tolerance }
 import ./pair { Comparison, Millimeters, Movement }
 import ./plan
 import ./samples { Image, day, pair_of, reached }
@@ -35,6 +35,7 @@ type Step =
   | finish_pending(u8, Outcome)
   | import_result(Image, Image, Outcome)
   | change_standard(Standard)
+  | change_min_chance(Percent)
   | run(SmallBudget)
 
 // What the team knows, kept apart from the program's own records.
@@ -43,6 +44,7 @@ data Team {
   waiting: List<Pair> = [],
   finished: Map<Pair, Comparison> = Map(),
   standard: Standard = :usual,
+  min_chance: Percent = 0,
 }
 
 table error_of(outcome: Outcome) -> Int {
@@ -82,6 +84,15 @@ fn Team.adopt(edit self, edit network: Network, standard: Standard) {
   @standard = standard
   network.thresholds.min_quality = standard.min_quality
   network.thresholds.tolerance = standard.tolerance
+}
+
+fn Team.set_min_chance(edit self, edit network: Network, min_chance: Percent) {
+  @min_chance = min_chance
+  network.thresholds.min_chance = min_chance
+}
+
+fn Team.allows(self, pair: Pair, outlook: Outlook) -> Bool {
+  100 * outlook.chance(pair) >= F64(@min_chance)
 }
 
 fn Team.is_untried(self, pair: Pair) -> Bool { not @finished.has(pair) and not @waiting.has(pair) }
@@ -174,8 +185,8 @@ fn Team.judge_orders(edit self, report: Report, accepted: [Pair], budget: Int, o
   expect Set.of(report.pending) == Set.of(@waiting)
   supports = accepted + @waiting
   for order in report.next {
-    expect @is_untried(order.pair) and @all_pairs().has(order.pair)
-    joining = @joining_pairs(accepted)
+    expect @is_untried(order.pair) and @all_pairs().has(order.pair) and @allows(order.pair, outlook)
+    joining = @joining_pairs(accepted).filter(pair => @allows(pair, outlook))
     expect if order.reason is :reconnect { joining.has(order.pair) } else { joining.is_empty() }
     expect joining.all(other => outlook.chance(other) <= outlook.chance(order.pair))
     expect (F64(order.chance_percent) - 100 * outlook.chance(order.pair)).abs() <= 0.5
@@ -183,15 +194,28 @@ fn Team.judge_orders(edit self, report: Report, accepted: [Pair], budget: Int, o
     @waiting.push(order.pair)
   }
 
-  expect report.next.size == budget or @joining_pairs(accepted).is_empty()
+  expect report.next.size == budget
+    or not @joining_pairs(accepted).any(pair => @allows(pair, outlook))
 
   // Budget is only left over if no unchecked pair could have had a check.
   unchecked = accepted.filter(pair => not @is_in_triangle_of(pair, accepted + @waiting))
   expect report.next.size == budget
-    or unchecked.all(
-      pair => not @other_sides(pair)
-        .any(((support, added)) => supports.has(support) and @is_untried(added))
-    )
+    or unchecked.all(pair => not @other_sides(pair).any(((support, added)) => {
+      supports.has(support) and @is_untried(added) and @allows(added, outlook)
+    }))
+}
+
+// The pairs that were just ordered have to be waiting already.
+fn Team.judge_held_back(self, report: Report, accepted: [Pair], outlook: Outlook) {
+  held = @joining_pairs(accepted).filter(pair => not @allows(pair, outlook))
+  expect report.to_text().contains("Held back by --min-chance {@min_chance}:") == (held.size > 0)
+  expected = if held.max_by(pair => outlook.chance(pair)) is some(best) {
+    "\{\"pairs\":{held.size},\"best_chance_percent\":{(100 * outlook.chance(best)).floor()}}"
+  } else {
+    "null"
+  }
+
+  expect report.to_json().contains("\"held_back\":{expected},")
 }
 
 // The two other sides of each triangle that a pair could be in, both ways round.
@@ -282,7 +306,9 @@ fn Team.run(edit self, edit network: Network, budget: SmallBudget) {
   @judge_movements(report, accepted)
   @judge_lessons(report)
   judge_text(report)
-  @judge_orders(report, accepted, budget, Outlook.learn(network))
+  outlook = Outlook.learn(network)
+  @judge_orders(report, accepted, budget, outlook)
+  @judge_held_back(report, accepted, outlook)
   expect report.counts == Counts {
     dates: @dates.size,
     accepted: accepted.size,
@@ -315,6 +341,7 @@ test "every report keeps the rules, whatever arrives and in any order" (
         }
       }
       :change_standard(standard) => team.adopt(edit network, standard)
+      :change_min_chance(min_chance) => team.set_min_chance(edit network, min_chance)
       :run(budget) => team.run(edit network, budget)
     }
   }
@@ -343,6 +370,24 @@ test "a whole archive is judged again under each standard" (outcomes: [Outcome; 
   for standard in Standard.all {
     team.adopt(edit network, standard)
     team.run(edit network, 5)
+  }
+}
+
+test "whatever the lowest chance, the report says what it holds back" (
+  archive: List<(Image, Image, Outcome)>,
+  budget: SmallBudget,
+) {
+  var team = Team { dates: Set.of(samples.days(7)) }, network = Network.new()
+  for date in team.dates { network.add_date(date) }
+  for (a, b, outcome) in archive {
+    if a != b and team.is_untried(pair_of(a, b)) {
+      team.finish(edit network, pair_of(a, b), outcome)
+    }
+  }
+
+  for tens in reverse 0..11 {
+    team.set_min_chance(edit network, 10 * tens)
+    team.run(edit network, budget)
   }
 }
 
