@@ -6,9 +6,6 @@
   a place in every batch until all its pairs have been tried. After a few winters, that can leave no
   budget for checks: on a made-up snowy site, five years left 92 of 131 accepted pairs unchecked. So
   a team may set `--min-chance`, below which no pair is ordered at all.
-- **Should `--min-chance` be able to stop all orders?** It can, and then nothing more is learned.
-  After 294 failures and no success, a lowest chance of 10 ordered nothing for a year of new images.
-  The report doesn't say that pairs were held back. It could, or each batch could try one anyway.
 - **Should the network file have a checksum?** It has none, so that edit is possible, but an
   accidental one that leaves a valid network isn't noticed. A pair that's deleted is ordered again,
   and one whose movement is deleted counts as failed.
@@ -36,6 +33,8 @@
 9. Every accepted pair is either in a triangle of three accepted pairs or listed as unchecked, and
    never both.
 10. No movement of 9,999 mm or more, either way, is accepted.
+11. Whenever `--min-chance` rules out a pair that would join dates that are still separated, the
+    report says so.
 
 ## Other rules that a user would notice
 - `init` never replaces a file, and `run` never starts one, so a mistyped name can't reorder work.
@@ -67,3 +66,7 @@
   unchecked, even with budget to spare.
 - Loops longer than a triangle aren't tested. So four pairs in a loop that doesn't add up are all
   accepted, and listed as unchecked, if both diagonals failed.
+- `--min-chance` may stop all orders, and then nothing more is learned until it's lowered or other
+  results are given.
+- Pairs are reported as held back even if the budget has run out, or an allowed pair could join the
+  same dates. Checks that `--min-chance` rules out aren't counted.

@@ -79,7 +79,16 @@ still being written. A blank file, a header alone and a file of dates need no la
 
 **If your site has snow, try `--min-chance 10`.** Without it, dates that can never connect keep
 their priority, and retrying them can leave no budget for checks. With it, a long run of failures can
-stop all orders. If dates stay unconnected while budget goes unspent, lower it.
+stop all orders. Both `run` and `show` count the untried pairs below it that would join dates which
+no accepted or pending pairs join. The best of their chances is rounded down, so lowering
+`--min-chance` to that figure allows that pair:
+
+```text
+Held back by --min-chance 70:
+  2 pairs that would join separated dates, up to 59% likely to work
+```
+
+In JSON that's `"held_back":{"pairs":2,"best_chance_percent":59}`, or null if there are none.
 
 It exits with 1 if the network file can't be read or saved, and with 2 for bad input, in which case
 nothing changes. 3 means that the report couldn't be printed. The run was saved, so use `show`.
@@ -117,6 +126,8 @@ nothing changes. 3 means that the report couldn't be printed. The run was saved,
 - A batch has checks, or spare budget, only if no untried pair would join dates that are still
   separated. Pending pairs count as joining their dates, and pairs below `--min-chance` are left out.
   Each pair that's marked `reconnect` does join separated dates.
+- The report says that pairs are held back just when an untried pair below `--min-chance` would join
+  dates that are still separated, counting the pairs that were just ordered as pending.
 
 **Saving and printing**
 - A run prints its report only after its save has succeeded. The report is of the network that it
@@ -132,7 +143,8 @@ running out of memory.
 
 **Only tested:**
 - Parsing the input, the error messages and the exit codes.
-- The text form of the report, and the counts in both forms.
+- The text form of the report, and the counts in both forms, including how many pairs are held back
+  and the best of their chances.
 - The movement figures, and the choice of which pair to blame or to order, including whether a check
   is ordered at all.
 - The chances, and comparing one with a `--min-chance` above 0. The proofs take that answer as given.

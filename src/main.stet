@@ -77,7 +77,7 @@ fn perform(command: Command) {
 
 fn run(file: cli.File, options: RunOptions) {
   // An order that was printed but not saved would be ordered again.
-  claim before print(_, _) {
+  claim before print(_, _, _) {
     last storage.update(path, _) returned _ and path == file.path()
   }
 
@@ -86,8 +86,8 @@ fn run(file: cli.File, options: RunOptions) {
   claim if succeeds { print returned _ }
 
   // The orders that it prints are the ones that it saved, and the save forgot nothing.
-  claim before print(report, _) { report.next.size <= options.budget }
-  claim before print(report, _) {
+  claim before print(report, _, _) { report.next.size <= options.budget }
+  claim before print(report, _, _) {
     last storage.decode returned loaded
       and last storage.encode(saved) returned _
       and saved.remembers(loaded)
@@ -95,7 +95,7 @@ fn run(file: cli.File, options: RunOptions) {
   }
 
   // What it was given has been saved.
-  claim before print(_, _) {
+  claim before print(_, _, _) {
     last storage.decode returned loaded
       and last storage.encode(saved) returned _
       and has_thresholds(saved, loaded, options)
@@ -108,18 +108,19 @@ fn run(file: cli.File, options: RunOptions) {
   }
 
   // So the claims of `order_batch` and `Report.of` hold of what's saved and printed.
-  claim before print(report, _) {
+  claim before print(report, min_chance, _) {
     last storage.encode(saved) returned _
       and last plan.order_batch(planned, budget) returned batch
       and budget == options.budget
       and identical(planned, saved)
       and report == Report.of(saved, batch)
+      and min_chance == saved.thresholds.min_chance
   }
 
   dates = if options.dates is some(named) { read_dates(named) } else { List<Date>() }
   results = if options.results is some(named) { read_results(named) } else { Results {} }
-  report = storage.update(file.path(), (edit network) => {
-    advance(edit network, options, dates, results)
+  (report, min_chance) = storage.update(file.path(), (edit network) => {
+    (advance(edit network, options, dates, results), network.thresholds.min_chance)
   }) catch e {
     match e {
       io.Error(error) => fail storage_failure(error)
@@ -128,7 +129,7 @@ fn run(file: cli.File, options: RunOptions) {
     }
   }
 
-  print(report, options.json)
+  print(report, min_chance, options.json)
 }
 
 // Each threshold is the one that was given, or else the one that was remembered.
@@ -203,8 +204,10 @@ fn record_results(edit network: Network, results: Results) {
 
 fn show(file: cli.File, options: ShowOptions) {
   claim never uses files except [files.read]
-  claim before print(report, _) {
-    last storage.decode returned loaded and report == Report.of(loaded, Batch {})
+  claim before print(report, min_chance, _) {
+    last storage.decode returned loaded
+      and report == Report.of(loaded, Batch {})
+      and min_chance == loaded.thresholds.min_chance
   }
 
   network = storage.load(file.path()) catch e {
@@ -214,15 +217,15 @@ fn show(file: cli.File, options: ShowOptions) {
     }
   }
 
-  print(Report.of(network, Batch {}), options.json)
+  print(Report.of(network, Batch {}), network.thresholds.min_chance, options.json)
 }
 
-fn print(report: Report, as_json: Bool) {
+fn print(report: Report, min_chance: Percent, as_json: Bool) {
   claim if succeeds {
-    io.printed() == if as_json { report.to_json().bytes } else { report.to_text().bytes }
+    io.printed() == if as_json { report.to_json().bytes } else { report.to_text(min_chance).bytes }
   }
 
-  output = if as_json { report.to_json() } else { report.to_text() }
+  output = if as_json { report.to_json() } else { report.to_text(min_chance) }
   io.write_stdout(output) catch e { fail Failure.output_lost("the report is incomplete: {e}") }
 }
 

@@ -289,7 +289,7 @@ test "the report can be JSON" with scenarios {
       == [
         `{"counts":{"dates":3,"accepted":1,"unchecked":1,"suspect":0,"failed":0,"pending":1},`,
         `"next":[{"pair":{"first":"2026-04-13","second":"2026-04-25"},`,
-        `"reason":"reconnect","chance_percent":89}],"pending":[],"suspects":[],`,
+        `"reason":"reconnect","chance_percent":89}],"held_back":null,"pending":[],"suspects":[],`,
         `"unchecked":[{"first":"2026-04-01","second":"2026-04-13"}],`,
         `"history":[{"points":[{"date":"2026-04-01","movement_mm":0.000},`,
         `{"date":"2026-04-13","movement_mm":-2.000}]}],"unconnected":["2026-04-25"],`,
@@ -297,8 +297,9 @@ test "the report can be JSON" with scenarios {
         `"gaps":[{"name":"8-14 days","tried":1,"worked":1}]}`,
         "\n",
       ].join("")
-    expect run_command("show net --json").stdout
-      .contains(`"next":[],"pending":[{"first":"2026-04-13","second":"2026-04-25"}]`)
+    expect run_command("show net --json").stdout.contains(
+      `"next":[],"held_back":null,"pending":[{"first":"2026-04-13","second":"2026-04-25"}]`
+    )
   })
 }
 

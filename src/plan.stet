@@ -18,19 +18,19 @@ pub fn order_batch(edit network: Network, budget: Budget) -> Batch {
     Outlook.learn(old network).is_worth_trying(pair, network.thresholds.min_chance)
   }
 
-  claim each_reconnects(expected_links(old network), result.reconnecting)
+  claim each_reconnects(expected_links(old network, Review.of(old network)), result.reconnecting)
 
   // Either reconnecting took the whole budget, or there was no more of it to do.
   claim result.reconnecting.size == budget
     or none_would_reconnect(
       old network,
       Outlook.learn(old network),
-      expected_links(old network) + result.reconnecting,
+      expected_links(old network, Review.of(old network)) + result.reconnecting,
     )
 
   outlook = Outlook.learn(network)
   review = Review.of(network)
-  links = expected_links(network)
+  links = expected_links(network, review)
   reconnecting = reconnect.order(edit network, links, outlook, budget)
   Batch {
     reconnecting,
@@ -40,11 +40,10 @@ pub fn order_batch(edit network: Network, budget: Budget) -> Batch {
 
 // A pending pair is expected to work. If it weren't, one gap would use up every batch until its
 // first result came in.
-fn expected_links(network: Network) -> List<Pair> {
+pub fn expected_links(network: Network, review: Review) -> List<Pair> {
   claim every pair: Pair {
-    result.has(pair)
-      == (Review.of(network).accepted.has(pair) or network.pairs.get(pair) == Progress.pending)
+    result.has(pair) == (review.accepted.has(pair) or network.pairs.get(pair) == Progress.pending)
   }
 
-  Review.of(network).accepted.keys() + network.pending()
+  review.accepted.keys() + network.pending()
 }

@@ -1,4 +1,4 @@
-// Orders the pairs that would join separated dates.
+// Orders the pairs that would join separated dates, and counts those that are too unlikely to work.
 import time { Date }
 import ./groups { Groups, is_chained }
 import ./network { Network }
@@ -75,6 +75,51 @@ pub fn order(edit network: Network, links: [Pair], outlook: Outlook, budget: Int
   batch
 }
 
+// The untried pairs that would join separated dates, but are below the lowest chance.
+pub data HeldBack { pairs: Int, best_chance_percent: Int }
+
+pub spec fn is_held_back(pair: Pair, network: Network, outlook: Outlook, links: [Pair]) -> Bool {
+  network.dates.has(pair.first)
+    and network.dates.has(pair.second)
+    and not network.pairs.has(pair)
+    and not outlook.is_worth_trying(pair, network.thresholds.min_chance)
+    and not is_chained(links, pair.first, pair.second)
+}
+
+pub fn HeldBack.of(network: Network, outlook: Outlook, links: [Pair]) -> HeldBack? {
+  claim (result is not none) == any pair: Pair { is_held_back(pair, network, outlook, links) }
+
+  min_chance = network.thresholds.min_chance
+  if min_chance == 0 { return none }
+  groups = Groups.of(links)
+  dates = network.dates.keys()
+  var pairs = 0, best_chance = 0.0
+
+  // It goes a date at a time, since a list of all the pairs could take gigabytes.
+  for at, first in dates {
+    invariant pairs >= 0
+    invariant (pairs > 0) == any pair: Pair {
+      dates[..at].has(pair.first) and is_held_back(pair, network, outlook, links)
+    }
+
+    held = joining_pairs_from(first, dates, network, groups)
+      .filter(pair => not outlook.is_worth_trying(pair, min_chance))
+    prove every pair: Pair {
+      held.has(pair) == (pair.first == first and is_held_back(pair, network, outlook, links))
+    }
+
+    prove held.is_empty() or held.has(held[0])
+    pairs += held.size
+    for pair in held { best_chance = max(best_chance, outlook.chance(pair)) }
+  }
+
+  if pairs == 0 { return none }
+
+  // Rounded down, it's a lowest chance that would allow that pair.
+  best_chance_percent = (100 * best_chance).floor().to_int() else panic("a chance is from 0 to 1")
+  HeldBack { pairs, best_chance_percent }
+}
+
 fn pairs_between_groups(network: Network, groups: Groups) -> List<Pair> {
   claim every pair: Pair {
     result.has(pair)
@@ -91,11 +136,23 @@ fn pairs_between_groups(network: Network, groups: Groups) -> List<Pair> {
           and not groups.are_together(pair.first, pair.second))
     }
 
-    found += pairs_from(first, dates)
-      .filter(pair => not groups.are_together(first, pair.second) and network.can_order(pair))
+    found += joining_pairs_from(first, dates, network, groups)
   }
 
   found
+}
+
+fn joining_pairs_from(first: Date, dates: [Date], network: Network, groups: Groups) -> List<Pair> {
+  claim every pair: Pair {
+    result.has(pair)
+      == (pair.first == first
+        and dates.has(pair.second)
+        and network.can_order(pair)
+        and not groups.are_together(first, pair.second))
+  }
+
+  pairs_from(first, dates)
+    .filter(pair => not groups.are_together(first, pair.second) and network.can_order(pair))
 }
 
 fn pairs_from(first: Date, dates: [Date]) -> List<Pair> {

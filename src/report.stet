@@ -5,14 +5,16 @@ import unicode
 import ./closure { Review, Tally, is_unchecked }
 import ./groups { is_chained, is_in_a_pair }
 import ./history { History, Segment }
-import ./network { Network, Progress }
+import ./network { Network, Percent, Progress }
 import ./outlook { Feature, Gap, Outlook, Season }
 import ./pair { Pair, in_date_order }
-import ./plan { Batch }
+import ./plan { Batch, expected_links }
+import ./reconnect { HeldBack, is_held_back }
 
 pub data Report {
   counts: Counts,
   next: List<Order>,
+  held_back: HeldBack?,
   pending: List<Pair>,  // from earlier runs
   suspects: List<Suspect>,
   unchecked: List<Pair>,  // accepted, but in no triangle of three accepted pairs
@@ -22,7 +24,7 @@ pub data Report {
   gaps: List<Lesson>,
 }
 
-pub Report is Json
+pub Report is Json { writes_null = true }
 
 // `accepted` includes the unchecked pairs.
 pub data Counts {
@@ -57,6 +59,10 @@ pub fn Report.of(network: Network, batch: Batch) -> Report {
   claim result.next.map(order => order.pair) == batch.reconnecting + batch.checks
   claim every at, order in result.next {
     (order.reason is :reconnect) == (at < batch.reconnecting.size)
+  }
+
+  claim (result.held_back is not none) == any pair: Pair {
+    is_held_back(pair, network, Outlook.learn(network), expected_links(network, Review.of(network)))
   }
 
   claim every pair: Pair {
@@ -101,6 +107,7 @@ pub fn Report.of(network: Network, batch: Batch) -> Report {
   Report {
     counts: count(network, review),
     next,
+    held_back: HeldBack.of(network, outlook, expected_links(network, review)),
     pending: in_date_order(network.pending().filter(pair => not ordered_now.has(pair))),
     suspects: in_date_order(review.suspects.keys())
       .map(pair => Suspect { pair, triangles: review.tallies[pair] }),
@@ -147,9 +154,11 @@ pub fn Report.to_json(self) -> Text {
   json.encode(self) + "\n"
 }
 
-pub fn Report.to_text(self) -> Text {
+// Only the text names the lowest chance, in the heading for the pairs that it holds back.
+pub fn Report.to_text(self, min_chance: Percent) -> Text {
   @counts.to_text()
     + orders_text(@next)
+    + held_back_text(@held_back, min_chance)
     + pairs_text("Still pending from earlier runs", @pending)
     + suspects_text(@suspects)
     + pairs_text("Unchecked pairs", @unchecked)
@@ -173,6 +182,13 @@ fn orders_text(next: [Order]) -> Text {
       "{order.chance_percent}% likely to work",
     ]
   })
+}
+
+fn held_back_text(held_back: HeldBack?, min_chance: Percent) -> Text {
+  held = held_back else return ""
+  pairs = held.pairs.with_noun("pair", "pairs")
+  "\nHeld back by --min-chance {min_chance}:\n"
+    + "  {pairs} that would join separated dates, up to {held.best_chance_percent}% likely to work\n"
 }
 
 fn pairs_text(title: Str, pairs: [Pair]) -> Text { section(title, pairs, [], pair => ["{pair}"]) }

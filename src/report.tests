@@ -208,14 +208,15 @@ fn Team.judge_orders(edit self, report: Report, accepted: [Pair], budget: Int, o
 // The pairs that were just ordered have to be waiting already.
 fn Team.judge_held_back(self, report: Report, accepted: [Pair], outlook: Outlook) {
   held = @joining_pairs(accepted).filter(pair => not @allows(pair, outlook))
-  expect report.to_text().contains("Held back by --min-chance {@min_chance}:") == (held.size > 0)
-  expected = if held.max_by(pair => outlook.chance(pair)) is some(best) {
-    "\{\"pairs\":{held.size},\"best_chance_percent\":{(100 * outlook.chance(best)).floor()}}"
-  } else {
-    "null"
-  }
+  expect (report.held_back is none) == held.is_empty()
+  if report.held_back is some(reported) {
+    expect reported.pairs == held.size
 
-  expect report.to_json().contains("\"held_back\":{expected},")
+    // The percentage is the highest setting that would allow one of them.
+    percents = held.map(pair => 100 * outlook.chance(pair))
+    expect percents.any(percent => percent >= F64(reported.best_chance_percent))
+    expect percents.all(percent => percent < F64(reported.best_chance_percent + 1))
+  }
 }
 
 // The two other sides of each triangle that a pair could be in, both ways round.
@@ -248,7 +249,7 @@ fn Team.is_in_triangle_of(self, pair: Pair, sides: [Pair]) -> Bool {
 }
 
 // The text has to say all that the report holds, and nothing else. Only its spacing is ignored.
-fn judge_text(report: Report) {
+fn judge_text(report: Report, min_chance: Percent) {
   Counts { dates, accepted, unchecked, suspect, failed, pending } = report.counts
   var expected: List<Text> = [
     "{dates} {if dates == 1 { "date" } else { "dates" }}. Pairs: {accepted} accepted ({unchecked} unchecked), "
@@ -259,6 +260,13 @@ fn judge_text(report: Report) {
     days = time.days_between(order.pair.first, order.pair.second)
     "{order.pair} {days} days {order.reason.name} {order.chance_percent}% likely to work"
   }))
+
+  if report.held_back is some(held) {
+    pairs = if held.pairs == 1 { "1 pair" } else { "{held.pairs} pairs" }
+    expected += titled("Held back by --min-chance {min_chance}", [
+      "{pairs} that would join separated dates, up to {held.best_chance_percent}% likely to work",
+    ])
+  }
 
   expected += titled("Still pending from earlier runs", report.pending.map(pair => "{pair}"))
   expected += titled("Suspect pairs", report.suspects.map(entry => {
@@ -285,7 +293,7 @@ fn judge_text(report: Report) {
     expected += titled("Pairs that worked, by {kind}", rows)
   }
 
-  expect report.to_text().lines().map(line => line.words().list().join(" ")) == expected
+  expect report.to_text(min_chance).lines().map(line => line.words().list().join(" ")) == expected
 }
 
 fn titled(title: Str, rows: [Text]) -> List<Text> {
@@ -305,7 +313,7 @@ fn Team.run(edit self, edit network: Network, budget: SmallBudget) {
   @judge_history(report, accepted)
   @judge_movements(report, accepted)
   @judge_lessons(report)
-  judge_text(report)
+  judge_text(report, @min_chance)
   outlook = Outlook.learn(network)
   @judge_orders(report, accepted, budget, outlook)
   @judge_held_back(report, accepted, outlook)
@@ -406,5 +414,5 @@ test "a long report is printed whole" {
   report = Report.of(network, batch)
   expect (report.next.size, report.pending.size, report.history.size) == (100, 100, 100)
   expect (report.suspects.size, report.unchecked.size, report.unconnected.size) == (300, 100, 400)
-  judge_text(report)
+  judge_text(report, 0)
 }

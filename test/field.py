@@ -98,6 +98,15 @@ def archive_with_one_reference_date():
     assert sorted(checked) == dates[1:]
 
 
+def archive_with_every_pair_held_back():
+    dates = [START + datetime.timedelta(day) for day in range(3650)]
+    pairnet("init", "held")
+    report = run("held", 100, dates, [], "--min-chance", "90")
+    assert report["next"] == []
+    assert report["held_back"] == {"pairs": math.comb(len(dates), 2), "best_chance_percent": 87}
+
+
 five_years_of_images()
 ten_years_of_daily_images()
 archive_with_one_reference_date()
+archive_with_every_pair_held_back()
