@@ -1,23 +1,7 @@
 # Notes
 
 ## Open questions about the spec
-- **Should hopeless dates keep their priority?** The spec puts reconnecting first, with no
-  exception, and so do we by default. But an image under snow may never connect, and each one takes
-  a place in every batch until all its pairs have been tried. After a few winters, that can leave no
-  budget for checks: on a made-up snowy site, five years left 92 of 131 accepted pairs unchecked. So
-  a team may set `--min-chance`, below which no pair is ordered at all.
-- **Should the network file have a checksum?** It has none, so that edit is possible, but an
-  accidental one that leaves a valid network isn't noticed. A pair that's deleted is ordered again,
-  and one whose movement is deleted counts as failed.
-- **Should the shortest gap win where everything works?** A pair gains from each season and month
-  that it touches, so one of 60 days can then be chosen over one of 12. Counting a season once for
-  each date mostly ends that, but wasted more pairs on made-up sites where long gaps fail.
-- **Is a gap still open while a pair across it is pending?** For planning, we take it that a pending
-  pair will work. Otherwise one gap would use up every batch until its first result came in. No
-  movement is reported across the gap until that pair is accepted.
-- **What does the budget count?** We count the pairs that one run orders. Pairs that are still
-  pending from earlier runs don't count against it.
-- **Does "reconnect" cover a new date, which was never connected?** We take it that it does.
+None.
 
 ## Rules that must always hold
 1. No movement is reported between dates that lack a chain of accepted pairs.
@@ -40,6 +24,8 @@
 - `init` never replaces a file, and `run` never starts one, so a mistyped name can't reorder work.
 - A network file that has lost its pairs, its dates or a threshold is refused as damaged, and left
   as it is.
+- The network file has no checksum, so an edit that leaves a valid network isn't noticed. A pair
+  that's deleted can be ordered again, and one whose movement is deleted counts as failed.
 - An option that's given twice is refused, so a run takes one file of dates and one of results.
 - A date or an identical result may be given again. A different result for a finished pair is
   refused, so a reprocessed pair can't replace the first attempt.
@@ -52,6 +38,11 @@
 - Dates may arrive in any order, including ones that are older than the rest. The order in which
   results were given changes no chance.
 - A pending pair stays pending until it has a result. Repeating a run orders a further batch.
+- The budget is for one run. Pairs that are still pending from earlier runs don't count against it.
+- For ordering, a pending pair counts as joining its dates, however unlikely it is to work. No
+  movement is reported across that gap until a pair is accepted.
+- Connecting a new date counts as reconnecting.
+- The likeliest pair comes first, even if it's longer, so one of 60 days can come before one of 12.
 - Movement is rounded to 0.001 mm, and quality to six places. A movement of more than a kilometer is
   refused, as a "no data" marker or a mistake in the units.
 - A movement that rounds to 9,999 mm or more, up to a kilometer, counts as a failure, for learning
@@ -66,7 +57,7 @@
   unchecked, even with budget to spare.
 - Loops longer than a triangle aren't tested. So four pairs in a loop that doesn't add up are all
   accepted, and listed as unchecked, if both diagonals failed.
-- `--min-chance` may stop all orders, and then nothing more is learned until it's lowered or other
-  results are given.
+- `--min-chance` starts at 0, where even a hopeless date keeps its priority over checks. A higher
+  one may stop all orders.
 - Pairs are reported as held back even if the budget has run out, or an allowed pair could join the
   same dates. Checks that `--min-chance` rules out aren't counted.
