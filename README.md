@@ -158,3 +158,7 @@ each value is in range, and that each pair is there once, between known dates.
 
 A first run on 600 dates takes 0.1 s. It weighs every possible pair, so 3,650 dates take about 2 s
 and 0.5 GB, and 10,000 take 17 s and 4 GB. With 3,650 dates and 36,000 results, a run takes about 1 s.
+
+With a `--min-chance` above 0, both `run` and `show` also weigh every untried pair between separated
+dates, to count those that are held back. If no dates are joined yet, that adds 1.5 s for 3,650 dates
+and 11 s for 10,000. If they all are, it adds 0.1 s and 0.8 s.
