@@ -432,7 +432,8 @@ test "a marker that's already recorded has failed too, and may be given again" w
       `[{"first":"2026-04-13","second":"2026-04-25"},`,
       `{"finished":{"quality":0.600000,"movement":9999.000}}],`,
       `[{"first":"2026-04-25","second":"2026-05-07"},`,
-      `{"finished":{"quality":0.700000,"movement":-32768.000}}]]}`,
+      `{"finished":{"quality":0.700000,"movement":-32768.000}}]],`,
+      `"set_aside":[],"replaced":[]}`,
       "\n",
     ].join("")
     write_file("net", saved)

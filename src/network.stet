@@ -1,7 +1,7 @@
 // All that is remembered from one run to the next.
 import json { Json }
 import time { Date }
-import ./pair { Comparison, Fraction, Millimeters, Pair }
+import ./pair { Comparison, Fraction, Item, Millimeters, Pair }
 
 pub type Progress = pending | finished(Comparison)
 
@@ -43,8 +43,17 @@ pub type Network {
   pub thresholds: Thresholds = Thresholds {},
   pub readonly dates: Set<Date> = Set(),
   pub readonly pairs: Map<Pair, Progress> = Map(),
+  pub readonly set_aside: Set<Item> = Set(),
+  pub readonly replaced: Map<Pair, List<Comparison>> = Map(),  // oldest first
 }
   claim every pair, _ in @pairs { @dates.has(pair.first) and @dates.has(pair.second) }
+  claim every item in @set_aside {
+    match item {
+      :date(date) => @dates.has(date)
+      :pair(pair) => @dates.has(pair.first) and @dates.has(pair.second)
+    }
+  }
+  claim every pair, _ in @replaced { @pairs.get(pair) is some(:finished(_)) }
   // No date or pair is ever forgotten, and a result never changes.
   claim every method {
     every date in old @dates { @dates.has(date) }

@@ -25,6 +25,9 @@ pub fn in_date_order(pairs: [Pair]) -> List<Pair> {
   pairs.sorted_by(pair => (pair.first, pair.second))
 }
 
+// What the team can set aside.
+pub type Item = date(Date) | pair(Pair)
+
 pub type Millimeters = Decimal(3)
 pub type Fraction = Decimal(6)
 

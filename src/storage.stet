@@ -31,11 +31,24 @@ fn encode(network: Network) -> List<u8> { concat([json.encode(network), "\n"]) }
 
 // Every save has written all of these fields, so a file that lacks one is damaged. Reading it as a
 // Network alone would put a default in that field's place, such as no pairs at all.
-data RequiredFields is Json { thresholds: RequiredThresholds, dates: RawJson, pairs: RawJson }
+data RequiredFields is Json {
+  thresholds: RequiredThresholds,
+  dates: RawJson,
+  pairs: RawJson,
+  // These came later, and together. An old file has neither, and a newer one needs both.
+  set_aside: RawJson?,
+  replaced: RawJson?,
+}
+
+data LaterFields is Json { set_aside: RawJson, replaced: RawJson }
 data RequiredThresholds { min_quality: RawJson, tolerance: RawJson, min_chance: RawJson }
 
 fn decode(contents: [u8]) -> Network {
-  _ = json.decode<RequiredFields>(contents)
+  fields = json.decode<RequiredFields>(contents)
+  if fields.set_aside is not none or fields.replaced is not none {
+    _ = json.decode<LaterFields>(contents)
+  }
+
   json.decode_saved<Network>(contents)
 }
 
