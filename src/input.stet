@@ -27,6 +27,30 @@ pub fn parse_results(text: Str) -> List<ResultLine> {
   }
 }
 
+// Reads a results file in which no pair has two different rows.
+pub fn parse_corrections(text: Str) -> List<ResultLine> {
+  claim if succeeds { last parse_results returned rows and result == rows }
+  claim if succeeds { are_consistent(result) }
+
+  rows = parse_results(text)
+  var firsts = Map<Pair, ResultLine>()
+  for row in rows {
+    first = firsts.get_or_insert(row.pair, row)
+    if first.comparison != row.comparison {
+      problem = "{row.pair} has a different correction on line {first.line}"
+      fail BadLine { line: row.line, problem }
+    }
+  }
+
+  rows
+}
+
+pub spec fn are_consistent(rows: [ResultLine]) -> Bool {
+  every a in rows, b in rows {
+    if a.pair == b.pair { a.comparison == b.comparison }
+  }
+}
+
 fn read_rows(text: Str) -> List<ResultLine> {
   var reader = csv.named_reader(text, ','), results = List<ResultLine>()
   reader.rename_columns(name => name.trim().lower_ascii())

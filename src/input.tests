@@ -86,3 +86,11 @@ test "a file that's cut inside a row is refused, and one that's cut after a row 
     expect parse_results(text) == written
   }
 }
+
+test "a correction may be repeated in its file, but not contradicted" {
+  rows = "{header}2026-01-01,2026-01-13,0.8,-2\n2026-01-13,2026-01-25,0.8,5\n"
+  expect parse_corrections("{rows}2026-01-01,2026-01-13,0.80,-2.0001\n").size == 3
+  expect parse_corrections(
+    "{rows}2026-01-01,2026-01-13,{each("0.7,-2", "0.8,-3", "0.8,")}\n"
+  ) fails BadLine { line: 4, .. }
+}

@@ -5,7 +5,8 @@ import json
 import system
 import time { Date }
 import ./input
-import ./network { MinQuality, Network, Percent, Progress, Tolerance }
+import ./network { MinQuality, Network, Percent, Progress, Refusal, Tolerance }
+import ./pair { Comparison, Pair }
 import ./plan { Batch, Budget }
 import ./report { Report }
 import ./storage
@@ -20,6 +21,7 @@ data RunOptions {
   budget: Budget,            // the most pairs that this run may order
   dates: cli.File?,          // new image dates, one on each line
   results: cli.File?,        // finished comparisons, as CSV: first,second,quality,movement_mm
+  corrections: cli.File?,    // results that replace those of finished pairs, in the same form
   min_quality: MinQuality?,  // the lowest quality that works (0.3 at first, and remembered)
   tolerance: Tolerance?,     // how many mm a triangle may be off (5 at first, and remembered)
   // order no pair that's less than N% likely to work (0 at first, and remembered)
@@ -34,6 +36,9 @@ data ShowOptions {
 Command is cli.Cli
 
 data Results { file_name: Text = "", lines: List<input.ResultLine> = [] }
+
+// What's in the files that a run's options name. A file that isn't named counts as empty.
+data Given { dates: List<Date>, results: Results, corrections: Results }
 
 // Each case holds the message for the user.
 type Failure = bad_input(Text) | storage_failed(Text) | output_lost(Text)
@@ -98,13 +103,10 @@ fn run(file: cli.File, options: RunOptions) {
   claim before print(_, _, _) {
     last storage.decode returned loaded
       and last storage.encode(saved) returned _
+      and last read_given(options) returned inputs
       and has_thresholds(saved, loaded, options)
-      and (options.dates is none
-        or last input.parse_dates returned new_dates and has_dates(saved, loaded, new_dates))
-      and (options.results is none
-        or last input.parse_results returned lines and has_results(saved, loaded, lines))
-      and (options.dates is not none or has_dates(saved, loaded, []))
-      and (options.results is not none or has_results(saved, loaded, []))
+      and has_dates(saved, loaded, inputs.dates)
+      and has_results(saved, loaded, inputs.results.lines, inputs.corrections.lines)
   }
 
   // So the claims of `order_batch` and `Report.of` hold of what's saved and printed.
@@ -117,10 +119,9 @@ fn run(file: cli.File, options: RunOptions) {
       and min_chance == saved.thresholds.min_chance
   }
 
-  dates = if options.dates is some(named) { read_dates(named) } else { List<Date>() }
-  results = if options.results is some(named) { read_results(named) } else { Results {} }
+  given = read_given(options)
   (report, min_chance) = storage.update(file.path(), (edit network) => {
-    (advance(edit network, options, dates, results), network.thresholds.min_chance)
+    (advance(edit network, options, given), network.thresholds.min_chance)
   }) catch e {
     match e {
       io.Error(error) => fail storage_failure(error)
@@ -145,24 +146,44 @@ spec fn has_dates(saved: Network, loaded: Network, given: [Date]) -> Bool {
   }
 }
 
-// Every result that was given is there, and none has been made up.
-spec fn has_results(saved: Network, loaded: Network, given: [input.ResultLine]) -> Bool {
-  (every line in given {
-    saved.pairs.get(line.pair) == Progress.finished(line.comparison)
+// Every result that was given is there, and none has been made up. Each correction is its pair's
+// current result, and a finished pair that wasn't corrected has just the results that it had.
+spec fn has_results(
+  saved: Network,
+  loaded: Network,
+  results: [input.ResultLine],
+  corrections: [input.ResultLine],
+) -> Bool {
+  (every pair: Pair, comparison: Comparison {
+    saved.results(pair).has(comparison)
+      == (loaded.results(pair).has(comparison)
+        or gives(results, pair, comparison)
+        or gives(corrections, pair, comparison))
   })
-    and every pair, progress in saved.pairs {
+    and (every line in corrections {
+      saved.pairs.get(line.pair) == Progress.finished(line.comparison)
+    })
+    and every pair, progress in loaded.pairs {
       progress is :pending
-        or loaded.pairs.get(pair) == progress
-        or any line in given { line.pair == pair }
+        or saved.results(pair) == loaded.results(pair)
+        or any line in corrections { line.pair == pair }
     }
 }
 
+spec fn gives(lines: [input.ResultLine], pair: Pair, comparison: Comparison) -> Bool {
+  any line in lines { line.pair == pair and line.comparison == comparison }
+}
+
 // All that a run does between reading the network and saving it.
-fn advance(edit network: Network, options: RunOptions, dates: [Date], results: Results) -> Report {
+fn advance(edit network: Network, options: RunOptions, given: Given) -> Report {
+  proved require input.are_consistent(given.corrections.lines)
   claim network.remembers(old network)
   claim has_thresholds(network, old network, options)
-  claim has_dates(network, old network, dates)
-  claim if succeeds { has_results(network, old network, results.lines) }
+  claim has_dates(network, old network, given.dates)
+  claim if succeeds {
+    has_results(network, old network, given.results.lines, given.corrections.lines)
+  }
+
   claim if succeeds { result.next.size <= options.budget }
   claim if succeeds { result.lists_new_orders(old network, network) }
   claim if succeeds {
@@ -175,8 +196,9 @@ fn advance(edit network: Network, options: RunOptions, dates: [Date], results: R
   if options.min_quality is some(quality) { network.thresholds.min_quality = quality }
   if options.tolerance is some(tolerance) { network.thresholds.tolerance = tolerance }
   if options.min_chance is some(chance) { network.thresholds.min_chance = chance }
-  for date in dates { network.add_date(date) }
-  record_results(edit network, results)
+  for date in given.dates { network.add_date(date) }
+  record_results(edit network, given.results)
+  record_corrections(edit network, given.corrections)
   batch = plan.order_batch(edit network, options.budget)
   Report.of(network, batch)
 }
@@ -185,21 +207,44 @@ fn record_results(edit network: Network, results: Results) {
   claim network.remembers(old network)
   claim identical(network.dates, (old network).dates)
     and network.thresholds == (old network).thresholds
-  claim if succeeds { has_results(network, old network, results.lines) }
+  claim if succeeds { has_results(network, old network, results.lines, []) }
   claim every pair, progress in network.pairs {
     if progress is :pending { (old network).pairs.has(pair) }
   }
 
   for result in results.lines {
     network.record(result.pair, result.comparison) catch refusal {
-      problem = match refusal {
-        :unknown_date(date) => "{date} isn't an image date, so add it with --dates"
-        :different_result => "{result.pair} has already finished, with a different result"
-      }
-
-      fail bad_line(results.file_name, input.BadLine { line: result.line, problem })
+      fail refused(results.file_name, result.line, refusal)
     }
   }
+}
+
+fn record_corrections(edit network: Network, corrections: Results) {
+  proved require input.are_consistent(corrections.lines)
+  claim network.remembers(old network)
+  claim identical(network.dates, (old network).dates)
+    and network.thresholds == (old network).thresholds
+  claim if succeeds { has_results(network, old network, [], corrections.lines) }
+  claim every pair, progress in network.pairs {
+    if progress is :pending { (old network).pairs.has(pair) }
+  }
+
+  for correction in corrections.lines {
+    network.correct(correction.pair, correction.comparison) catch refusal {
+      fail refused(corrections.file_name, correction.line, refusal)
+    }
+  }
+}
+
+fn refused(file_name: Str, line: Int, refusal: Refusal) -> Failure {
+  problem = match refusal {
+    :unknown_date(date) => "{date} isn't an image date, so add it with --dates"
+    :different_result(pair) =>
+      "{pair} has already finished, with a different result. To replace it, use --corrections"
+    :no_result(pair) => "{pair} has no result to correct, so give this one with --results"
+  }
+
+  bad_line(file_name, input.BadLine { line, problem })
 }
 
 fn show(file: cli.File, options: ShowOptions) {
@@ -229,6 +274,20 @@ fn print(report: Report, min_chance: Percent, as_json: Bool) {
   io.write_stdout(output) catch e { fail Failure.output_lost("the report is incomplete: {e}") }
 }
 
+fn read_given(options: RunOptions) -> Given {
+  claim if succeeds { input.are_consistent(result.corrections.lines) }
+
+  Given {
+    dates: if options.dates is some(file) { read_dates(file) } else { [] },
+    results: if options.results is some(file) { read_results(file) } else { Results {} },
+    corrections: if options.corrections is some(file) {
+      read_corrections(file)
+    } else {
+      Results {}
+    },
+  }
+}
+
 fn read_dates(file: cli.File) -> List<Date> {
   text = read_input(file)
   input.parse_dates(text) catch e { fail bad_line(file.text(), e) }
@@ -237,6 +296,12 @@ fn read_dates(file: cli.File) -> List<Date> {
 fn read_results(file: cli.File) -> Results {
   text = read_input(file)
   lines = input.parse_results(text) catch e { fail bad_line(file.text(), e) }
+  Results { file_name: file.text(), lines }
+}
+
+fn read_corrections(file: cli.File) -> Results {
+  text = read_input(file)
+  lines = input.parse_corrections(text) catch e { fail bad_line(file.text(), e) }
   Results { file_name: file.text(), lines }
 }
 

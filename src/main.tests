@@ -14,8 +14,8 @@ fn with_network(scene: fn()) {
   })
 }
 
-fn write_results(rows: [Str]) {
-  write_file("results", "first,second,quality,movement_mm\n{rows.join("\n")}\n")
+fn write_results(rows: [Str], name: Str = "results") {
+  write_file(name, "first,second,quality,movement_mm\n{rows.join("\n")}\n")
 }
 
 fn success(stdout: Str) -> CommandResult { CommandResult { stdout } }
@@ -110,7 +110,7 @@ test "an option that's given twice is refused, since one of its values would be 
   })
 }
 
-test "a result may be given again, but it can't change" with scenarios {
+test "a result may be given again, but a different one is refused" with scenarios {
   with_network(() => {
     write_results(["2026-04-01,2026-04-13,0.8,-2"])
     expect run_command("run net --budget 0 --dates spring --results results").exit_code == 0
@@ -120,7 +120,8 @@ test "a result may be given again, but it can't change" with scenarios {
     write_results(["2026-04-13,2026-04-25,0.8,-2", "2026-04-01,2026-04-13,0.8,-3"])
     expect run_command("run net --budget 0 --results results") == refusal(
       2,
-      "results: line 3: 2026-04-01 2026-04-13 has already finished, with a different result",
+      "results: line 3: 2026-04-01 2026-04-13 has already finished, with a different result. "
+        + "To replace it, use --corrections",
     )
     expect read_file("net") == saved
   })
@@ -548,6 +549,53 @@ test "one pair that's held back is \"1 pair\", and its chance is rounded down" w
     expect run_command("run net --budget 0 --dates dates --min-chance 82").exit_code == 0
     expect run_command("show net").stdout
       .contains("82:\n  1 pair that would join separated dates, up to 81% likely to work\n")
+  })
+}
+
+test "a correction replaces a result, and any result that a pair ever had may be given again"
+    with scenarios {
+  with_network(() => {
+    write_results(["2026-04-01,2026-04-13,0.8,26"])
+    write_results(["2026-04-01,2026-04-13,0.8,-2"], "fixed")
+    expect run_command(
+      "run net --budget 0 --dates spring --results results --corrections fixed"
+    ).stdout.contains("  2026-04-13  -2.000\n")
+    saved = read_file("net")
+    for again in ["--results results", "--results fixed", "--corrections fixed"] {
+      expect run_command("run net --budget 0 {again}").exit_code == 0
+      expect read_file("net") == saved
+    }
+
+    write_results(["2026-04-01,2026-04-13,0.8,-3"], "third")
+    expect run_command("run net --budget 0 --results third").exit_code == 2
+    expect run_command("run net --budget 0 --corrections results").stdout
+      .contains("  2026-04-13  26.000\n")
+  })
+}
+
+table BadCorrection | row: Str                       | problem: Str {
+  pending           | "2026-04-13,2026-04-25,0.8,-2" | "2026-04-13 2026-04-25 has no result to correct, so give this one with --results"
+  untried           | "2026-04-01,2026-05-07,0.8,-2" | "2026-04-01 2026-05-07 has no result to correct, so give this one with --results"
+  unknown           | "2026-04-01,2026-04-02,0.8,-2" | "2026-04-02 isn't an image date, so add it with --dates"
+  malformed         | "2026-04-01,2026-04-13,80,-2"  | "expected a quality from 0 to 1"
+  different         | "2026-04-01,2026-04-13,0.8,-2" | "2026-04-01 2026-04-13 has a different correction on line 2"
+}
+
+test "a bad correction is refused, along with the whole run" with scenarios {
+  with_network(() => {
+    write_results(["2026-04-01,2026-04-13,0.8,-2"])
+    expect run_command("run net --budget 1 --dates spring --results results").stdout
+      .contains("process:\n  2026-04-13 2026-04-25")
+    saved = read_file("net")
+    bad = each(BadCorrection.all)
+    write_results(["2026-04-01,2026-04-13,0.9,-3", bad.row], "fixed")
+    expect run_command("run net --budget 9 --corrections fixed")
+      == refusal(2, "fixed: line 3: {bad.problem}")
+
+    write_file("cut", "first,second,quality,movement_mm\n2026-04-01,2026-04-13,0.9,-3")
+    expect run_command("run net --budget 9 --corrections cut").stderr
+      .contains("cut: line 2: the file may be cut short")
+    expect read_file("net") == saved
   })
 }
 

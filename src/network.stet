@@ -54,26 +54,50 @@ pub type Network {
     }
   }
   claim every pair, _ in @replaced { @pairs.get(pair) is some(:finished(_)) }
-  // No date or pair is ever forgotten, and a result never changes.
+  // No date, pair or result is ever forgotten.
   claim every method {
     every date in old @dates { @dates.has(date) }
   }
   claim every method {
-    every pair, progress in old @pairs {
-      @pairs.has(pair) and (progress is :pending or @pairs.get(pair) == progress)
+    every pair, _ in old @pairs {
+      @pairs.has(pair)
+        and extends(
+          results_in(@pairs, @replaced, pair),
+          results_in(old @pairs, old @replaced, pair),
+        )
     }
   }
 
 pub Network is Json { is_saved = true }
 
+// Every result that the pair has had, oldest first. The last is its current one.
+pub spec fn Network.results(self, pair: Pair) -> [Comparison] {
+  results_in(@pairs, @replaced, pair)
+}
+
+spec fn results_in(
+  pairs: Map<Pair, Progress>,
+  replaced: Map<Pair, List<Comparison>>,
+  pair: Pair,
+) -> [Comparison] {
+  some(:finished(current)) = pairs.get(pair) else return []
+  earlier = replaced.get(pair) else return [current]
+  earlier + [current]
+}
+
+// Whether `results` begins with all of `earlier`.
+spec fn extends(results: [Comparison], earlier: [Comparison]) -> Bool {
+  earlier.size <= results.size and every at, had in earlier { results[at] == had }
+}
+
 // Whether this network has every date, pair and result that `before` had.
 pub spec fn Network.remembers(self, before: Network) -> Bool {
-  (every date in before.dates { @dates.has(date) }) and every pair, progress in before.pairs {
-    @pairs.has(pair) and (progress is :pending or @pairs.get(pair) == progress)
+  (every date in before.dates { @dates.has(date) }) and every pair, _ in before.pairs {
+    @pairs.has(pair) and extends(@results(pair), before.results(pair))
   }
 }
 
-pub type Refusal = unknown_date(Date) | different_result
+pub type Refusal = unknown_date(Date) | different_result(Pair) | no_result(Pair)
 
 pub fn Network.new() -> Network { Network {} }
 
@@ -82,7 +106,7 @@ pub fn Network.add_date(edit self, date: Date) {
     @dates.has(other) == (other == date or (old @dates).has(other))
   }
 
-  claim identical(@pairs, old @pairs) and @thresholds == old @thresholds
+  claim identical(self, Network { ..old self, dates: @dates })
 
   @dates.add(date)
 }
@@ -92,27 +116,60 @@ pub fn Network.record(edit self, pair: Pair, comparison: Comparison) {
   claim succeeds
     == (@dates.has(pair.first)
       and @dates.has(pair.second)
-      and if (old @pairs).get(pair) is some(:finished(earlier)) {
-        earlier == comparison
-      } else {
-        true
-      })
+      and ((old self).results(pair).is_empty() or (old self).results(pair).has(comparison)))
 
-  claim if succeeds { @pairs.get(pair) == Progress.finished(comparison) }
-  claim if fails { identical(self, old self) }
+  claim if succeeds and (old self).results(pair).is_empty() {
+    @pairs.get(pair) == Progress.finished(comparison)
+  } else {
+    identical(self, old self)
+  }
+
   claim every other: Pair {
     other == pair or @pairs.get(other) == (old @pairs).get(other)
   }
 
-  claim identical(@dates, old @dates) and @thresholds == old @thresholds
+  claim identical(self, Network { ..old self, pairs: @pairs })
 
-  if not @dates.has(pair.first) { fail Refusal.unknown_date(pair.first) }
-  if not @dates.has(pair.second) { fail Refusal.unknown_date(pair.second) }
-  if @pairs.get(pair) is some(:finished(earlier)) and earlier != comparison {
-    fail Refusal.different_result
+  @check_dates([pair.first, pair.second])
+  if @pairs.get(pair) is some(:finished(current)) {
+    was_replaced = @replaced.get(pair) is some(earlier) and earlier.has(comparison)
+    if comparison == current or was_replaced { return }
+    fail Refusal.different_result(pair)
   }
 
   @pairs[pair] = :finished(comparison)
+}
+
+// This is the only way for a result to change.
+pub fn Network.correct(edit self, pair: Pair, comparison: Comparison) {
+  claim succeeds == ((old @pairs).get(pair) is some(:finished(_)))
+  claim if succeeds and (old @pairs).get(pair) != Progress.finished(comparison) {
+    @results(pair) == (old self).results(pair) + [comparison]
+  } else {
+    identical(self, old self)
+  }
+
+  claim every other: Pair {
+    other == pair
+      or (@pairs.get(other) == (old @pairs).get(other)
+        and @replaced.get(other) == (old @replaced).get(other))
+  }
+
+  claim identical(self, Network { ..old self, pairs: @pairs, replaced: @replaced })
+
+  @check_dates([pair.first, pair.second])
+  some(:finished(current)) = @pairs.get(pair) else fail Refusal.no_result(pair)
+  if comparison == current { return }
+  @replaced.get_or_insert(pair, []).push(current)
+  @pairs[pair] = :finished(comparison)
+}
+
+fn Network.check_dates(self, dates: [Date]) {
+  claim succeeds == every date in dates { @dates.has(date) }
+
+  for date in dates {
+    if not @dates.has(date) { fail Refusal.unknown_date(date) }
+  }
 }
 
 pub fn Network.can_order(self, pair: Pair) -> Bool {
@@ -132,6 +189,8 @@ pub fn Network.order(edit self, pair: Pair) {
 pub spec fn Network.has_ordered(self, before: Network, batch: [Pair]) -> Bool {
   identical(@dates, before.dates)
     and @thresholds == before.thresholds
+    and identical(@set_aside, before.set_aside)
+    and identical(@replaced, before.replaced)
     and (every pair in batch { not before.pairs.has(pair) })
     and (every i in 0..batch.size, j in 0..i { batch[i] != batch[j] })
     and every pair: Pair {
