@@ -291,7 +291,7 @@ test "the report can be JSON" with scenarios {
         `{"counts":{"dates":3,"accepted":1,"unchecked":1,"suspect":0,"failed":0,"pending":1},`,
         `"next":[{"pair":{"first":"2026-04-13","second":"2026-04-25"},`,
         `"reason":"reconnect","chance_percent":89}],"held_back":null,"pending":[],"suspects":[],`,
-        `"unchecked":[{"first":"2026-04-01","second":"2026-04-13"}],`,
+        `"unchecked":[{"first":"2026-04-01","second":"2026-04-13"}],"replaced":[],`,
         `"history":[{"points":[{"date":"2026-04-01","movement_mm":0.000},`,
         `{"date":"2026-04-13","movement_mm":-2.000}]}],"unconnected":["2026-04-25"],`,
         `"seasons":[{"name":"Mar-May","tried":1,"worked":1}],`,
@@ -350,7 +350,7 @@ test "a pair that only a suspect vouches for is unchecked, and gets a check" wit
     expect run_command("show net --json").stdout.contains(
       [
         `"worst_miss_mm":28.000}}],"unchecked":[{"first":"2026-04-01","second":"2026-04-13"},`,
-        `{"first":"2026-04-01","second":"2026-04-25"}],"history":`,
+        `{"first":"2026-04-01","second":"2026-04-25"}],"replaced":`,
       ].join("")
     )
   })
@@ -530,7 +530,7 @@ test "the report says what the lowest chance holds back, and what would allow it
         `{"counts":{"dates":3,"accepted":0,"unchecked":0,"suspect":0,"failed":0,"pending":1},`,
         `"next":[],"held_back":{"pairs":2,"best_chance_percent":59},`,
         `"pending":[{"first":"2026-04-01","second":"2026-04-13"}],"suspects":[],"unchecked":[],`,
-        `"history":[],"unconnected":["2026-04-01","2026-04-13","2026-07-30"],`,
+        `"replaced":[],"history":[],"unconnected":["2026-04-01","2026-04-13","2026-07-30"],`,
         `"seasons":[],"gaps":[]}`,
         "\n",
       ].join("")
@@ -570,6 +570,101 @@ test "a correction replaces a result, and any result that a pair ever had may be
     expect run_command("run net --budget 0 --results third").exit_code == 2
     expect run_command("run net --budget 0 --corrections results").stdout
       .contains("  2026-04-13  26.000\n")
+  })
+}
+
+// A file from before anything could be set aside or replaced. Each of `pairs` has its two dates and
+// its progress, parted by spaces.
+fn write_old_network(dates: Str, pairs: [Str]) {
+  entries = pairs.map(pair => {
+    [first, second, progress] = pair.words().list() else panic("a pair has three parts")
+    "[\{\"first\":\"{first}\",\"second\":\"{second}\"},{progress}]"
+  })
+
+  fields: List<Text> = [
+    `"thresholds":{"min_quality":0.300000,"tolerance":5.000,"min_chance":0}`,
+    "\"dates\":{json.encode(dates.words().map(date => "{date}"))}",
+    "\"pairs\":[{entries.join(",")}]",
+  ]
+
+  write_file("net", "\{{fields.join(",")}}\n")
+}
+
+// The pair from 04-25 to 05-19 is wrong, and makes two good ones suspect with it.
+fn write_network_with_a_wrong_pair(other_pairs: [Str] = []) {
+  pairs: List<Str> = [
+    `2026-04-01 2026-04-13 {"finished":{"quality":0.820000,"movement":-2.100}}`,
+    `2026-04-13 2026-04-25 {"finished":{"quality":0.770000,"movement":-1.800}}`,
+    `2026-04-01 2026-04-25 {"finished":{"quality":0.640000,"movement":-4.200}}`,
+    `2026-04-25 2026-05-07 {"finished":{"quality":0.710000,"movement":-2.000}}`,
+    `2026-05-07 2026-05-19 {"finished":{"quality":0.740000,"movement":-2.300}}`,
+    `2026-04-25 2026-05-19 {"finished":{"quality":0.580000,"movement":23.600}}`,
+    `2026-04-13 2026-05-07 {"finished":{"quality":0.100000}}`,
+  ]
+
+  write_old_network("{spring}2026-05-19", pairs + other_pairs)
+}
+
+test "a correction counts for every purpose, and each replaced result is listed" with scenarios {
+  with_network(() => {
+    write_network_with_a_wrong_pair()
+    write_results(["2026-04-25,2026-05-19,0.61,-4.1", "2026-04-13,2026-05-07,0.45,-3.9"], "fixed")
+    expect run_command("run net --budget 3 --corrections fixed") == success("""
+      5 dates. Pairs: 7 accepted (0 unchecked), 0 suspect, 0 failed, 0 pending.
+
+      Replaced results:
+        2026-04-13 2026-05-07  quality 0.100000, no movement
+        2026-04-25 2026-05-19  quality 0.580000, 23.600 mm
+
+      Movement since 2026-04-01, in mm:
+        2026-04-01   0.000
+        2026-04-13  -2.183
+        2026-04-25  -4.094
+        2026-05-07  -6.046
+        2026-05-19  -8.277
+
+      Pairs that worked, by season:
+        Mar-May  7 of 7
+
+      Pairs that worked, by gap:
+        8-14 days   4 of 4
+        15-30 days  3 of 3
+
+      """)
+
+    write_results([
+      "2026-04-01,2026-04-13,0.82,-2.1",
+      "2026-04-13,2026-04-25,0.77,-1.8",
+      "2026-04-01,2026-04-25,0.64,-4.2",
+      "2026-04-25,2026-05-07,0.71,-2.0",
+      "2026-05-07,2026-05-19,0.74,-2.3",
+      "2026-04-25,2026-05-19,0.58,23.6",
+      "2026-04-13,2026-05-07,0.1,",
+    ])
+    write_results(["2026-04-25,2026-05-19,0.66,-4.3", "2026-04-13,2026-05-07,0.45,-3.9"], "fixed")
+    expect run_command("run net --budget 3 --results results --corrections fixed") == success("""
+      5 dates. Pairs: 7 accepted (0 unchecked), 0 suspect, 0 failed, 0 pending.
+
+      Replaced results:
+        2026-04-13 2026-05-07  quality 0.100000, no movement
+        2026-04-25 2026-05-19  quality 0.580000, 23.600 mm
+        2026-04-25 2026-05-19  quality 0.610000, -4.100 mm
+
+      Movement since 2026-04-01, in mm:
+        2026-04-01   0.000
+        2026-04-13  -2.189
+        2026-04-25  -4.086
+        2026-05-07  -6.087
+        2026-05-19  -8.386
+
+      Pairs that worked, by season:
+        Mar-May  7 of 7
+
+      Pairs that worked, by gap:
+        8-14 days   4 of 4
+        15-30 days  3 of 3
+
+      """)
   })
 }
 

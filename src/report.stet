@@ -7,7 +7,7 @@ import ./groups { is_chained, is_in_a_pair }
 import ./history { History, Segment }
 import ./network { Network, Percent, Progress }
 import ./outlook { Feature, Gap, Outlook, Season }
-import ./pair { Pair, in_date_order }
+import ./pair { Movement, Pair, Quality, in_date_order }
 import ./plan { Batch, expected_links }
 import ./reconnect { HeldBack, is_held_back }
 
@@ -17,7 +17,8 @@ pub data Report {
   held_back: HeldBack?,
   pending: List<Pair>,  // from earlier runs
   suspects: List<Suspect>,
-  unchecked: List<Pair>,  // accepted, but in no triangle of three accepted pairs
+  unchecked: List<Pair>,     // accepted, but in no triangle of three accepted pairs
+  replaced: List<Replaced>,  // by pair, and then oldest first
   history: List<Segment>,
   unconnected: List<Date>,  // in no accepted pair, so not even a zero is reported for them
   seasons: List<Lesson>,
@@ -41,6 +42,14 @@ pub type Reason = reconnect | check
 pub data Order { pair: Pair, reason: Reason, chance_percent: Int }
 
 pub data Suspect { pair: Pair, triangles: Tally }
+
+// A result that a correction has replaced.
+pub data Replaced { pair: Pair, quality: Quality, movement: Movement? }
+
+pub Replaced is Json {
+  movement as "movement_mm"
+  writes_null = true
+}
 
 // How the pairs in one season, or with one gap, have turned out.
 pub data Lesson { name: Text, tried: Int, worked: Int }
@@ -112,6 +121,7 @@ pub fn Report.of(network: Network, batch: Batch) -> Report {
     suspects: in_date_order(review.suspects.keys())
       .map(pair => Suspect { pair, triangles: review.tallies[pair] }),
     unchecked: in_date_order(review.unchecked.keys()),
+    replaced: replaced_results(network),
     history: movement.segments,
     unconnected: movement.unconnected,
     seasons: Season.all.filter_map(season => lesson(outlook, :season(season), season.label)),
@@ -143,6 +153,16 @@ fn orders(pairs: [Pair], reason: Reason, outlook: Outlook) -> List<Order> {
   })
 }
 
+fn replaced_results(network: Network) -> List<Replaced> {
+  in_date_order(network.replaced.keys()).flat_map(pair => {
+    network.replaced[pair].map(was => Replaced {
+      pair,
+      quality: was.quality,
+      movement: was.movement,
+    })
+  })
+}
+
 fn lesson(outlook: Outlook, feature: Feature, name: Str) -> Lesson? {
   record = try outlook.record(feature)
   Lesson { name, tried: record.tried, worked: record.worked }
@@ -162,6 +182,7 @@ pub fn Report.to_text(self, min_chance: Percent) -> Text {
     + pairs_text("Still pending from earlier runs", @pending)
     + suspects_text(@suspects)
     + pairs_text("Unchecked pairs", @unchecked)
+    + replaced_text(@replaced)
     + @history.map(segment => segment_text(segment)).join("")
     + unconnected_text(@unconnected)
     + lessons_text("Pairs that worked, by season", @seasons)
@@ -200,6 +221,13 @@ fn suspects_text(suspects: [Suspect]) -> Text {
       "{suspect.pair}",
       "off in {failed} of {(closed + failed).with_noun("triangle", "triangles")}, by up to {worst_miss} mm",
     ]
+  })
+}
+
+fn replaced_text(results: [Replaced]) -> Text {
+  section("Replaced results", results, [], was => {
+    movement = if was.movement is some(amount) { "{amount} mm" } else { "no movement" }
+    ["{was.pair}", "quality {was.quality}, {movement}"]
   })
 }
 

@@ -34,6 +34,8 @@ type Step =
   | arrive(Image)
   | finish_pending(u8, Outcome)
   | import_result(Image, Image, Outcome)
+  | repeat_result(u8)
+  | correct(u8, Outcome)
   | change_standard(Standard)
   | change_min_chance(Percent)
   | run(SmallBudget)
@@ -43,6 +45,7 @@ data Team {
   dates: Set<Date> = Set(),
   waiting: List<Pair> = [],
   finished: Map<Pair, Comparison> = Map(),
+  replaced: List<(Pair, Comparison)> = [],  // in the order that they were corrected
   standard: Standard = :usual,
   min_chance: Percent = 0,
 }
@@ -54,18 +57,32 @@ table error_of(outcome: Outcome) -> Int {
   else            => 0
 }
 
-fn Team.finish(edit self, edit network: Network, pair: Pair, outcome: Outcome) {
+fn compare(pair: Pair, outcome: Outcome) -> Comparison {
   movement = -pair.gap_days() + error_of(outcome)
-  comparison = match outcome {
+  match outcome {
     :poor => Comparison { quality: 0.1, movement: Millimeters(movement) }
     :no_number => Comparison { quality: 0.9, movement: none }
     :marker(marker) => Comparison { quality: 1, movement: marker.movement }
     else => Comparison { quality: 0.7, movement: Millimeters(movement) }
   }
+}
 
+fn Team.finish(edit self, edit network: Network, pair: Pair, outcome: Outcome) {
+  comparison = compare(pair, outcome)
   network.record(pair, comparison)
   @waiting.retain(other => other != pair)
   @finished[pair] = comparison
+}
+
+fn Team.correct(edit self, edit network: Network, pair: Pair, outcome: Outcome) {
+  comparison = compare(pair, outcome)
+  network.correct(pair, comparison)
+  if comparison != @finished[pair] { @replaced.push((pair, @finished[pair])) }
+  @finished[pair] = comparison
+}
+
+fn Team.all_results(self) -> List<(Pair, Comparison)> {
+  @replaced + @finished.map((pair, comparison) => (pair, comparison))
 }
 
 fn Team.worked(self) -> Map<Pair, Millimeters> {
@@ -175,6 +192,13 @@ fn Team.judge_movements(self, report: Report, accepted: [Pair]) {
   expect slopes.all((_, slope) => slope.abs() <= 0.001 * F64(@dates.size))
 }
 
+fn Team.judge_replaced(self, report: Report) {
+  listed = report.replaced.map(
+    was => (was.pair, Comparison { quality: was.quality, movement: was.movement })
+  )
+  expect listed == @replaced.sorted_by(((pair, _)) => "{pair}")
+}
+
 fn Team.judge_lessons(self, report: Report) {
   expect report.gaps.sum(gap => gap.tried) == @finished.size
   expect report.gaps.sum(gap => gap.worked) == @worked().size
@@ -281,6 +305,11 @@ fn judge_text(report: Report, min_chance: Percent) {
   }))
 
   expected += titled("Unchecked pairs", report.unchecked.map(pair => "{pair}"))
+  expected += titled("Replaced results", report.replaced.map(was => match was.movement {
+    some(movement) => "{was.pair} quality {was.quality}, {movement} mm"
+    none => "{was.pair} quality {was.quality}, no movement"
+  }))
+
   for segment in report.history {
     rows = segment.points.map(point => "{point.date} {point.movement}")
     expected += titled("Movement since {segment.points[0].date}, in mm", rows)
@@ -312,6 +341,7 @@ fn Team.run(edit self, edit network: Network, budget: SmallBudget) {
   @judge_suspects(report)
   @judge_history(report, accepted)
   @judge_movements(report, accepted)
+  @judge_replaced(report)
   @judge_lessons(report)
   judge_text(report, @min_chance)
   outlook = Outlook.learn(network)
@@ -327,6 +357,10 @@ fn Team.run(edit self, edit network: Network, budget: SmallBudget) {
   }
 
   network = json.decode_saved<Network>(json.encode(network))
+}
+
+fn pick<T: Copy>(options: [T], choice: u8) -> T? {
+  if options.is_empty() { none } else { options[Int(choice) % options.size] }
 }
 
 test "every report keeps the rules, whatever arrives and in any order" (
@@ -347,6 +381,12 @@ test "every report keeps the rules, whatever arrives and in any order" (
         if not team.finished.has(pair_of(a, b)) {
           team.finish(edit network, pair_of(a, b), outcome)
         }
+      }
+      :repeat_result(choice) => if pick(team.all_results(), choice) is some((pair, comparison)) {
+        network.record(pair, comparison)
+      }
+      :correct(choice, outcome) => if pick(team.finished.keys(), choice) is some(pair) {
+        team.correct(edit network, pair, outcome)
       }
       :change_standard(standard) => team.adopt(edit network, standard)
       :change_min_chance(min_chance) => team.set_min_chance(edit network, min_chance)
