@@ -8,7 +8,8 @@ pub data Tally { closed: Int = 0, failed: Int = 0, worst_miss: Millimeters = 0 }
 
 pub Tally is Json { worst_miss as "worst_miss_mm" }
 
-// Each comparison that worked is either accepted or suspect. One in no triangle has no tally.
+// Each comparison that worked and is in use is either accepted or suspect. One in no triangle has
+// no tally.
 pub data Review {
   accepted: Map<Pair, Measurement>,
   unchecked: Set<Pair>,  // accepted, but in no triangle of three accepted pairs
@@ -50,6 +51,7 @@ pub fn Review.of(network: Network) -> Review {
   claim every pair: Pair {
     result.accepted.has(pair)
       == (not result.suspects.has(pair)
+        and not network.is_out_of_use(pair)
         and network.pairs.get(pair) is some(:finished(comparison))
         and network.thresholds.has_worked(comparison))
   }

@@ -164,6 +164,30 @@ pub fn Network.correct(edit self, pair: Pair, comparison: Comparison) {
   @pairs[pair] = :finished(comparison)
 }
 
+pub fn Network.put_aside(edit self, item: Item) {
+  claim succeeds == every date in item.dates() { @dates.has(date) }
+  claim every other: Item {
+    @set_aside.has(other) == ((old @set_aside).has(other) or (succeeds and other == item))
+  }
+
+  claim identical(self, Network { ..old self, set_aside: @set_aside })
+
+  @check_dates(item.dates())
+  @set_aside.add(item)
+}
+
+pub fn Network.restore(edit self, item: Item) {
+  claim succeeds == every date in item.dates() { @dates.has(date) }
+  claim every other: Item {
+    @set_aside.has(other) == ((old @set_aside).has(other) and other != item)
+  }
+
+  claim identical(self, Network { ..old self, set_aside: @set_aside })
+
+  @check_dates(item.dates())
+  @set_aside.swap_remove(item)
+}
+
 fn Network.check_dates(self, dates: [Date]) {
   claim succeeds == every date in dates { @dates.has(date) }
 
@@ -172,8 +196,42 @@ fn Network.check_dates(self, dates: [Date]) {
   }
 }
 
+// Whether the pair is set aside, or either of its dates is.
+pub spec fn Network.is_out_of_use(self, pair: Pair) -> Bool {
+  @set_aside.has(:pair(pair))
+    or @set_aside.has(:date(pair.first))
+    or @set_aside.has(:date(pair.second))
+}
+
+fn Network.is_in_use(self, pair: Pair) -> Bool {
+  claim result == not @is_out_of_use(pair)
+
+  not @set_aside.has(:pair(pair))
+    and not @set_aside.has(:date(pair.first))
+    and not @set_aside.has(:date(pair.second))
+}
+
+pub fn Network.dates_in_use(self) -> List<Date> {
+  claim every date: Date {
+    result.has(date) == (@dates.has(date) and not @set_aside.has(:date(date)))
+  }
+
+  claim every i in 0..result.size, j in 0..i { result[i] != result[j] }
+
+  @dates.filter(date => not @set_aside.has(:date(date))).keys()
+}
+
+// Only learning, and the rule that no pair is ordered again, go by the other pairs too.
+pub fn Network.pairs_in_use(self) -> Map<Pair, Progress> {
+  claim every pair: Pair {
+    result.get(pair) == if @is_out_of_use(pair) { none } else { @pairs.get(pair) }
+  }
+
+  @pairs.filter((pair, _) => @is_in_use(pair))
+}
+
 pub fn Network.can_order(self, pair: Pair) -> Bool {
-  @dates.has(pair.first) and @dates.has(pair.second) and not @pairs.has(pair)
+  @dates.has(pair.first) and @dates.has(pair.second) and not @pairs.has(pair) and @is_in_use(pair)
 }
 
 // This is the only way for a pair to become pending.
@@ -185,37 +243,47 @@ pub fn Network.order(edit self, pair: Pair) {
 }
 
 // Whether all that has changed since `before` is that `batch` was ordered. None of its pairs was
-// finished or pending then, and none is in it twice.
+// finished, pending or out of use then, and none is in it twice.
 pub spec fn Network.has_ordered(self, before: Network, batch: [Pair]) -> Bool {
   identical(@dates, before.dates)
     and @thresholds == before.thresholds
     and identical(@set_aside, before.set_aside)
     and identical(@replaced, before.replaced)
-    and (every pair in batch { not before.pairs.has(pair) })
+    and (every pair in batch {
+      not before.pairs.has(pair) and not before.is_out_of_use(pair)
+    })
     and (every i in 0..batch.size, j in 0..i { batch[i] != batch[j] })
     and every pair: Pair {
       @pairs.get(pair) == if batch.has(pair) { Progress.pending } else { before.pairs.get(pair) }
     }
 }
 
-pub fn Network.pending(self) -> List<Pair> {
-  claim every pair: Pair { result.has(pair) == (@pairs.get(pair) == Progress.pending) }
-
-  @pairs.filter((_, progress) => progress is :pending).keys()
+// Whether the pair is pending, and in use.
+pub spec fn Network.awaits(self, pair: Pair) -> Bool {
+  @pairs.get(pair) == Progress.pending and not @is_out_of_use(pair)
 }
 
-// Returns the comparisons that worked.
+pub fn Network.pending(self) -> List<Pair> {
+  claim every pair: Pair { result.has(pair) == @awaits(pair) }
+
+  @pairs_in_use().filter((_, progress) => progress is :pending).keys()
+}
+
+// Returns the comparisons that worked, and are in use.
 pub fn Network.measurements(self) -> Map<Pair, Measurement> {
-  claim every pair: Pair { result.get(pair) == @measurement(pair) }
+  claim every pair: Pair {
+    result.get(pair) == if @is_out_of_use(pair) { none } else { @measurement(pair) }
+  }
 
   var measurements = Map<Pair, Measurement>()
-  for pair, _ in @pairs {
+  for pair, _ in @pairs_in_use() {
     if @measurement(pair) is some(measured) { measurements[pair] = measured }
   }
 
   measurements
 }
 
+// A pair that's out of use has its measurement too, since it still counts for learning.
 pub fn Network.measurement(self, pair: Pair) -> Measurement? {
   claim (result is not none)
     == (@pairs.get(pair) is some(:finished(recorded)) and @thresholds.has_worked(recorded))

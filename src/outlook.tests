@@ -84,7 +84,9 @@ fn Archive.results(self, edit rng: random.Rng) -> List<(Pair, Bool)> {
   results
 }
 
-fn learned_in_order(results: [(Pair, Bool)]) -> Outlook {
+fn learned_in_order(results: [(Pair, Bool)]) -> Outlook { Outlook.learn(network_with(results)) }
+
+fn network_with(results: [(Pair, Bool)]) -> Network {
   var network = Network.new()
   for (pair, has_worked) in results {
     network.add_date(pair.first)
@@ -92,7 +94,7 @@ fn learned_in_order(results: [(Pair, Bool)]) -> Outlook {
     network.record(pair, Comparison { quality: if has_worked { 0.8 } else { 0.1 }, movement: 0 })
   }
 
-  Outlook.learn(network)
+  network
 }
 
 // The best fit is the only one at which each effect equals the surprise in its feature's pairs,
@@ -117,6 +119,18 @@ test "the order in which results were given changes no chance" (archive: Archive
   rng.shuffle(edit results)
   shuffled = learned_in_order(results)
   for (pair, _) in results { expect shuffled.chance(pair) == outlook.chance(pair) }
+}
+
+test "setting things aside changes no chance" (archive: Archive, seed: Int) {
+  var rng = random.new(seed)
+  results = archive.results(edit rng)
+  var network = network_with(results)
+  outlook = Outlook.learn(network)
+  for (pair, _) in results {
+    network.put_aside(if rng.below(9) == 0 { :date(pair.first) } else { :pair(pair) })
+  }
+
+  expect Outlook.learn(network) == outlook
 }
 
 test "each month is in its season" {

@@ -28,6 +28,13 @@ pub fn in_date_order(pairs: [Pair]) -> List<Pair> {
 // What the team can set aside.
 pub type Item = date(Date) | pair(Pair)
 
+pub fn Item.dates(self) -> List<Date> {
+  match self {
+    :date(date) => [date]
+    :pair(pair) => [pair.first, pair.second]
+  }
+}
+
 pub type Millimeters = Decimal(3)
 pub type Fraction = Decimal(6)
 

@@ -1,7 +1,7 @@
 // Decides what a run orders.
 import ./checks
 import ./closure { Review }
-import ./network { Network, Progress }
+import ./network { Network }
 import ./outlook { Outlook }
 import ./pair { Pair }
 import ./reconnect { each_reconnects, none_would_reconnect }
@@ -42,7 +42,7 @@ pub fn order_batch(edit network: Network, budget: Budget) -> Batch {
 // first result came in.
 pub fn expected_links(network: Network, review: Review) -> List<Pair> {
   claim every pair: Pair {
-    result.has(pair) == (review.accepted.has(pair) or network.pairs.get(pair) == Progress.pending)
+    result.has(pair) == (review.accepted.has(pair) or network.awaits(pair))
   }
 
   review.accepted.keys() + network.pending()

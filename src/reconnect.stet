@@ -17,6 +17,7 @@ pub spec fn none_would_reconnect(network: Network, outlook: Outlook, links: [Pai
     if network.dates.has(pair.first)
         and network.dates.has(pair.second)
         and not network.pairs.has(pair)
+        and not network.is_out_of_use(pair)
         and outlook.is_worth_trying(pair, network.thresholds.min_chance) {
       is_chained(links, pair.first, pair.second)
     }
@@ -82,6 +83,7 @@ pub spec fn is_held_back(pair: Pair, network: Network, outlook: Outlook, links: 
   network.dates.has(pair.first)
     and network.dates.has(pair.second)
     and not network.pairs.has(pair)
+    and not network.is_out_of_use(pair)
     and not outlook.is_worth_trying(pair, network.thresholds.min_chance)
     and not is_chained(links, pair.first, pair.second)
 }
@@ -92,7 +94,7 @@ pub fn HeldBack.of(network: Network, outlook: Outlook, links: [Pair]) -> HeldBac
   min_chance = network.thresholds.min_chance
   if min_chance == 0 { return none }
   groups = Groups.of(links)
-  dates = network.dates.keys()
+  dates = network.dates_in_use()
   var pairs = 0, best_chance = 0.0
 
   // It goes a date at a time, since a list of all the pairs could take gigabytes.
@@ -126,7 +128,7 @@ fn pairs_between_groups(network: Network, groups: Groups) -> List<Pair> {
       == (network.can_order(pair) and not groups.are_together(pair.first, pair.second))
   }
 
-  dates = network.dates.keys().sorted()
+  dates = network.dates_in_use().sorted()
   var found = List<Pair>()
   for at, first in dates {
     invariant every pair: Pair {

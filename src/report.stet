@@ -76,8 +76,7 @@ pub fn Report.of(network: Network, batch: Batch) -> Report {
 
   claim every pair: Pair {
     result.pending.has(pair)
-      == (network.pairs.get(pair) == Progress.pending
-        and not (batch.reconnecting + batch.checks).has(pair))
+      == (network.awaits(pair) and not (batch.reconnecting + batch.checks).has(pair))
   }
 
   claim result.suspects.map(suspect => suspect.pair)
@@ -100,17 +99,19 @@ pub fn Report.of(network: Network, batch: Batch) -> Report {
   claim history.are_apart(result.history)
   claim every segment in result.history {
     segment.points.size > 1
-      and segment.is_group(network.dates.keys(), Review.of(network).accepted.keys())
+      and segment.is_group(network.dates_in_use(), Review.of(network).accepted.keys())
   }
 
   claim every date: Date {
     result.unconnected.has(date)
-      == (network.dates.has(date) and not is_in_a_pair(date, Review.of(network).accepted.keys()))
+      == (network.dates.has(date)
+        and not network.set_aside.has(:date(date))
+        and not is_in_a_pair(date, Review.of(network).accepted.keys()))
   }
 
   review = Review.of(network)
   outlook = Outlook.learn(network)
-  movement = History.of(network.dates.keys(), review.accepted)
+  movement = History.of(network.dates_in_use(), review.accepted)
   next = orders(batch.reconnecting, :reconnect, outlook) + orders(batch.checks, :check, outlook)
   ordered_now = Set.of(next.map(order => order.pair))
   Report {
@@ -131,13 +132,12 @@ pub fn Report.of(network: Network, batch: Batch) -> Report {
 
 fn count(network: Network, review: Review) -> Counts {
   Counts {
-    dates: network.dates.size,
+    dates: network.dates_in_use().size,
     accepted: review.accepted.size,
     unchecked: review.unchecked.size,
     suspect: review.suspects.size,
-    failed: network.pairs.count(
-      (pair, progress) => progress is :finished(_) and network.measurement(pair) is none
-    ),
+    failed: network.pairs_in_use()
+      .count((pair, progress) => progress is :finished(_) and network.measurement(pair) is none),
     pending: network.pending().size,
   }
 }

@@ -1,7 +1,7 @@
 // Plays out a team's runs, and judges each report by the spec's words.
 import time
 import ./network { MinQuality, Percent, Tolerance }
-import ./pair { Comparison, Millimeters, Movement }
+import ./pair { Comparison, Item, Millimeters, Movement }
 import ./plan
 import ./samples { Image, day, pair_of, reached }
 
@@ -36,6 +36,8 @@ type Step =
   | import_result(Image, Image, Outcome)
   | repeat_result(u8)
   | correct(u8, Outcome)
+  | set_aside(Image, Image)  // a date if they're the same, and otherwise a pair
+  | restore(u8)
   | change_standard(Standard)
   | change_min_chance(Percent)
   | run(SmallBudget)
@@ -46,6 +48,8 @@ data Team {
   waiting: List<Pair> = [],
   finished: Map<Pair, Comparison> = Map(),
   replaced: List<(Pair, Comparison)> = [],  // in the order that they were corrected
+  dates_aside: Set<Date> = Set(),
+  pairs_aside: Set<Pair> = Set(),
   standard: Standard = :usual,
   min_chance: Percent = 0,
 }
@@ -85,6 +89,38 @@ fn Team.all_results(self) -> List<(Pair, Comparison)> {
   @replaced + @finished.map((pair, comparison) => (pair, comparison))
 }
 
+fn Team.set_aside(edit self, edit network: Network, a: Image, b: Image) {
+  if a == b {
+    network.put_aside(:date(day(a)))
+    @dates_aside.add(day(a))
+  } else {
+    network.put_aside(:pair(pair_of(a, b)))
+    @pairs_aside.add(pair_of(a, b))
+  }
+}
+
+fn Team.restore(edit self, edit network: Network, item: Item) {
+  network.restore(item)
+  @dates_aside.retain(date => item != :date(date))
+  @pairs_aside.retain(pair => item != :pair(pair))
+}
+
+fn Team.items_aside(self) -> List<Item> {
+  @dates_aside.map(date => Item.date(date)) + @pairs_aside.map(pair => Item.pair(pair))
+}
+
+// The team as it would be if it had never had what's out of use. It still knows which pairs are set
+// aside, since those aren't untried.
+fn Team.what_is_left(self) -> Team {
+  left = Team { ..self, dates: @dates.difference(@dates_aside) }
+  in_use = left.all_pairs().filter(pair => not @pairs_aside.has(pair))
+  Team {
+    ..left,
+    waiting: @waiting.filter(pair => in_use.has(pair)),
+    finished: @finished.filter((pair, _) => in_use.has(pair)),
+  }
+}
+
 fn Team.worked(self) -> Map<Pair, Millimeters> {
   var worked = Map<Pair, Millimeters>()
   for pair, comparison in @finished {
@@ -112,7 +148,9 @@ fn Team.allows(self, pair: Pair, outlook: Outlook) -> Bool {
   100 * outlook.chance(pair) >= F64(@min_chance)
 }
 
-fn Team.is_untried(self, pair: Pair) -> Bool { not @finished.has(pair) and not @waiting.has(pair) }
+fn Team.is_untried(self, pair: Pair) -> Bool {
+  not @finished.has(pair) and not @waiting.has(pair) and not @pairs_aside.has(pair)
+}
 
 fn Team.all_pairs(self) -> List<Pair> {
   dates = @dates.keys()
@@ -334,6 +372,20 @@ fn titled(title: Str, rows: [Text]) -> List<Text> {
 fn Team.run(edit self, edit network: Network, budget: SmallBudget) {
   batch = plan.order_batch(edit network, budget)
   report = Report.of(network, batch)
+  @judge_replaced(report)
+  @judge_lessons(report)
+  judge_text(report, @min_chance)
+  var left = @what_is_left()
+  left.judge_pairs(report, budget, Outlook.learn(network))
+  for order in report.next {
+    expect @is_untried(order.pair)
+    @waiting.push(order.pair)
+  }
+
+  network = json.decode_saved<Network>(json.encode(network))
+}
+
+fn Team.judge_pairs(edit self, report: Report, budget: SmallBudget, outlook: Outlook) {
   suspects = report.suspects.map(suspect => suspect.pair)
   accepted = @worked().keys().filter(pair => not suspects.has(pair))
   unchecked = accepted.filter(pair => not @is_in_triangle_of(pair, accepted))
@@ -341,10 +393,6 @@ fn Team.run(edit self, edit network: Network, budget: SmallBudget) {
   @judge_suspects(report)
   @judge_history(report, accepted)
   @judge_movements(report, accepted)
-  @judge_replaced(report)
-  @judge_lessons(report)
-  judge_text(report, @min_chance)
-  outlook = Outlook.learn(network)
   @judge_orders(report, accepted, budget, outlook)
   @judge_held_back(report, accepted, outlook)
   expect report.counts == Counts {
@@ -355,8 +403,6 @@ fn Team.run(edit self, edit network: Network, budget: SmallBudget) {
     failed: @finished.size - @worked().size,
     pending: @waiting.size,
   }
-
-  network = json.decode_saved<Network>(json.encode(network))
 }
 
 fn pick<T: Copy>(options: [T], choice: u8) -> T? {
@@ -388,6 +434,12 @@ test "every report keeps the rules, whatever arrives and in any order" (
       :correct(choice, outcome) => if pick(team.finished.keys(), choice) is some(pair) {
         team.correct(edit network, pair, outcome)
       }
+      :set_aside(a, b) => if team.dates.has(day(a)) and team.dates.has(day(b)) {
+        team.set_aside(edit network, a, b)
+      }
+      :restore(choice) => if pick(team.items_aside(), choice) is some(item) {
+        team.restore(edit network, item)
+      }
       :change_standard(standard) => team.adopt(edit network, standard)
       :change_min_chance(min_chance) => team.set_min_chance(edit network, min_chance)
       :run(budget) => team.run(edit network, budget)
@@ -418,6 +470,34 @@ test "a whole archive is judged again under each standard" (outcomes: [Outcome; 
   for standard in Standard.all {
     team.adopt(edit network, standard)
     team.run(edit network, 5)
+  }
+}
+
+// A pair that has no outcome is left untried, so the runs have something to order.
+test "a full network is judged again as things are set aside, corrected and restored" (
+  outcomes: [Outcome?; 21],
+  overrulings: [(Image, Image, u8, Outcome); 4],
+  min_chance: Percent,
+) {
+  var team = Team { dates: Set.of(samples.days(7)) }, network = Network.new()
+  for date in team.dates { network.add_date(date) }
+  for at, pair in team.all_pairs() {
+    if outcomes[at] is some(outcome) { team.finish(edit network, pair, outcome) }
+  }
+
+  team.set_min_chance(edit network, min_chance)
+  for (a, b, choice, outcome) in overrulings {
+    team.set_aside(edit network, a, b)
+    if pick(team.finished.keys(), choice) is some(pair) {
+      team.correct(edit network, pair, outcome)
+    }
+
+    team.run(edit network, 1)
+  }
+
+  for item in team.items_aside() {
+    team.restore(edit network, item)
+    team.run(edit network, 1)
   }
 }
 
