@@ -291,7 +291,8 @@ test "the report can be JSON" with scenarios {
         `{"counts":{"dates":3,"accepted":1,"unchecked":1,"suspect":0,"failed":0,"pending":1},`,
         `"next":[{"pair":{"first":"2026-04-13","second":"2026-04-25"},`,
         `"reason":"reconnect","chance_percent":89}],"held_back":null,"pending":[],"suspects":[],`,
-        `"unchecked":[{"first":"2026-04-01","second":"2026-04-13"}],"replaced":[],`,
+        `"unchecked":[{"first":"2026-04-01","second":"2026-04-13"}],`,
+        `"set_aside":{"dates":[],"pairs":[]},"replaced":[],`,
         `"history":[{"points":[{"date":"2026-04-01","movement_mm":0.000},`,
         `{"date":"2026-04-13","movement_mm":-2.000}]}],"unconnected":["2026-04-25"],`,
         `"seasons":[{"name":"Mar-May","tried":1,"worked":1}],`,
@@ -350,7 +351,7 @@ test "a pair that only a suspect vouches for is unchecked, and gets a check" wit
     expect run_command("show net --json").stdout.contains(
       [
         `"worst_miss_mm":28.000}}],"unchecked":[{"first":"2026-04-01","second":"2026-04-13"},`,
-        `{"first":"2026-04-01","second":"2026-04-25"}],"replaced":`,
+        `{"first":"2026-04-01","second":"2026-04-25"}],"set_aside":`,
       ].join("")
     )
   })
@@ -530,7 +531,8 @@ test "the report says what the lowest chance holds back, and what would allow it
         `{"counts":{"dates":3,"accepted":0,"unchecked":0,"suspect":0,"failed":0,"pending":1},`,
         `"next":[],"held_back":{"pairs":2,"best_chance_percent":59},`,
         `"pending":[{"first":"2026-04-01","second":"2026-04-13"}],"suspects":[],"unchecked":[],`,
-        `"replaced":[],"history":[],"unconnected":["2026-04-01","2026-04-13","2026-07-30"],`,
+        `"set_aside":{"dates":[],"pairs":[]},"replaced":[],`,
+        `"history":[],"unconnected":["2026-04-01","2026-04-13","2026-07-30"],`,
         `"seasons":[],"gaps":[]}`,
         "\n",
       ].join("")

@@ -7,7 +7,7 @@ import ./groups { is_chained, is_in_a_pair }
 import ./history { History, Segment }
 import ./network { Network, Percent, Progress }
 import ./outlook { Feature, Gap, Outlook, Season }
-import ./pair { Movement, Pair, Quality, in_date_order }
+import ./pair { Item, Movement, Pair, Quality, in_date_order }
 import ./plan { Batch, expected_links }
 import ./reconnect { HeldBack, is_held_back }
 
@@ -17,7 +17,8 @@ pub data Report {
   held_back: HeldBack?,
   pending: List<Pair>,  // from earlier runs
   suspects: List<Suspect>,
-  unchecked: List<Pair>,     // accepted, but in no triangle of three accepted pairs
+  unchecked: List<Pair>,  // accepted, but in no triangle of three accepted pairs
+  set_aside: SetAside,
   replaced: List<Replaced>,  // by pair, and then oldest first
   history: List<Segment>,
   unconnected: List<Date>,  // in no accepted pair, so not even a zero is reported for them
@@ -42,6 +43,9 @@ pub type Reason = reconnect | check
 pub data Order { pair: Pair, reason: Reason, chance_percent: Int }
 
 pub data Suspect { pair: Pair, triangles: Tally }
+
+// A pair is only here if it was itself set aside, and not just because one of its dates was.
+pub data SetAside { dates: List<Date>, pairs: List<Pair> }
 
 // A result that a correction has replaced.
 pub data Replaced { pair: Pair, quality: Quality, movement: Movement? }
@@ -122,6 +126,7 @@ pub fn Report.of(network: Network, batch: Batch) -> Report {
     suspects: in_date_order(review.suspects.keys())
       .map(pair => Suspect { pair, triangles: review.tallies[pair] }),
     unchecked: in_date_order(review.unchecked.keys()),
+    set_aside: SetAside.of(network.set_aside),
     replaced: replaced_results(network),
     history: movement.segments,
     unconnected: movement.unconnected,
@@ -153,6 +158,18 @@ fn orders(pairs: [Pair], reason: Reason, outlook: Outlook) -> List<Order> {
   })
 }
 
+fn SetAside.of(items: Set<Item>) -> SetAside {
+  var dates = List<Date>(), pairs = List<Pair>()
+  for item in items {
+    match item {
+      :date(date) => dates.push(date)
+      :pair(pair) => pairs.push(pair)
+    }
+  }
+
+  SetAside { dates: dates.sorted(), pairs: in_date_order(pairs) }
+}
+
 fn replaced_results(network: Network) -> List<Replaced> {
   in_date_order(network.replaced.keys()).flat_map(pair => {
     network.replaced[pair].map(was => Replaced {
@@ -182,6 +199,7 @@ pub fn Report.to_text(self, min_chance: Percent) -> Text {
     + pairs_text("Still pending from earlier runs", @pending)
     + suspects_text(@suspects)
     + pairs_text("Unchecked pairs", @unchecked)
+    + @set_aside.to_text()
     + replaced_text(@replaced)
     + @history.map(segment => segment_text(segment)).join("")
     + unconnected_text(@unconnected)
@@ -222,6 +240,11 @@ fn suspects_text(suspects: [Suspect]) -> Text {
       "off in {failed} of {(closed + failed).with_noun("triangle", "triangles")}, by up to {worst_miss} mm",
     ]
   })
+}
+
+fn SetAside.to_text(self) -> Text {
+  rows = @dates.map(date => "{date}") + @pairs.map(pair => "{pair}")
+  section("Set aside", rows, [], row => [row])
 }
 
 fn replaced_text(results: [Replaced]) -> Text {

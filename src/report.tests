@@ -230,7 +230,9 @@ fn Team.judge_movements(self, report: Report, accepted: [Pair]) {
   expect slopes.all((_, slope) => slope.abs() <= 0.001 * F64(@dates.size))
 }
 
-fn Team.judge_replaced(self, report: Report) {
+fn Team.judge_overruled(self, report: Report) {
+  expect report.set_aside.dates == @dates_aside.keys().sorted()
+  expect report.set_aside.pairs == @pairs_aside.keys().sorted_by(pair => "{pair}")
   listed = report.replaced.map(
     was => (was.pair, Comparison { quality: was.quality, movement: was.movement })
   )
@@ -343,6 +345,11 @@ fn judge_text(report: Report, min_chance: Percent) {
   }))
 
   expected += titled("Unchecked pairs", report.unchecked.map(pair => "{pair}"))
+  aside = report.set_aside
+  expected += titled(
+    "Set aside",
+    aside.dates.map(date => "{date}") + aside.pairs.map(pair => "{pair}"),
+  )
   expected += titled("Replaced results", report.replaced.map(was => match was.movement {
     some(movement) => "{was.pair} quality {was.quality}, {movement} mm"
     none => "{was.pair} quality {was.quality}, no movement"
@@ -372,7 +379,7 @@ fn titled(title: Str, rows: [Text]) -> List<Text> {
 fn Team.run(edit self, edit network: Network, budget: SmallBudget) {
   batch = plan.order_batch(edit network, budget)
   report = Report.of(network, batch)
-  @judge_replaced(report)
+  @judge_overruled(report)
   @judge_lessons(report)
   judge_text(report, @min_chance)
   var left = @what_is_left()
