@@ -1,11 +1,13 @@
 // Reads the files that a run is given.
 import csv
 import time { Date }
-import ./pair { Comparison, Fraction, Millimeters, Movement, Pair, Quality }
+import ./pair { Comparison, Fraction, Item, Millimeters, Movement, Pair, Quality }
 
 pub data BadLine { line: Int, problem: Text }
 
 pub data ResultLine { line: Int, pair: Pair, comparison: Comparison }
+
+pub data ItemLine { line: Int, item: Item }
 
 const result_columns: List<Text> = ["first", "second", "quality", "movement_mm"]
 
@@ -17,6 +19,27 @@ pub fn parse_dates(text: Str) -> List<Date> {
   }
 
   dates
+}
+
+// Reads a date or a pair from each line that isn't blank.
+pub fn parse_items(text: Str) -> List<ItemLine> {
+  var items = List<ItemLine>()
+  for index, line in text.trim_prefix("\u{feff}").lines() {
+    if not line.is_blank() {
+      items.push(ItemLine { line: index + 1, item: parse_item(line, index + 1) })
+    }
+  }
+
+  items
+}
+
+fn parse_item(text: Str, line: Int) -> Item {
+  parts = if text.has(',') { text.split(',').list() } else { text.words().list() }
+  match parts {
+    [date] => :date(parse_date(date, line))
+    [first, second] => :pair(parse_pair(first.trim(), second.trim(), line))
+    else => fail BadLine { line, problem: "expected a date, or two parted by spaces or a comma" }
+  }
 }
 
 // Reads CSV that has a header. Other columns than `result_columns` are ignored.
@@ -74,18 +97,11 @@ fn read_rows(text: Str) -> List<ResultLine> {
 
 fn parse_row(reader: csv.Reader) -> ResultLine {
   line = reader.line
-  first = parse_date(cell(reader, "first"), line)
-  second = parse_date(cell(reader, "second"), line)
-
-  // Swapping them would mean guessing the movement's sign.
-  if first >= second {
-    fail BadLine { line, problem: "the first date has to be the earlier one" }
-  }
-
+  pair = parse_pair(cell(reader, "first"), cell(reader, "second"), line)
   quality = parse_quality(cell(reader, "quality"))
     else fail BadLine { line, problem: "expected a quality from 0 to 1" }
   movement = parse_movement(cell(reader, "movement_mm"), line)
-  ResultLine { line, pair: Pair { first, second }, comparison: Comparison { quality, movement } }
+  ResultLine { line, pair, comparison: Comparison { quality, movement } }
 }
 
 fn cell(reader: csv.Reader, column: Str) -> Text {
@@ -95,6 +111,18 @@ fn cell(reader: csv.Reader, column: Str) -> Text {
 
 fn parse_date(text: Str, line: Int) -> Date {
   Date.parse(text) else fail BadLine { line, problem: "expected a date such as 2026-03-14" }
+}
+
+fn parse_pair(first_text: Str, second_text: Str, line: Int) -> Pair {
+  first = parse_date(first_text, line)
+  second = parse_date(second_text, line)
+
+  // Swapping them would mean guessing the movement's sign.
+  if first >= second {
+    fail BadLine { line, problem: "the first date has to be the earlier one" }
+  }
+
+  Pair { first, second }
 }
 
 // Numbers are rounded, since radar processors print more digits than mean anything.

@@ -1,4 +1,4 @@
-import ./samples { pair_of }
+import ./samples { day, pair_of }
 
 const header = "first,second,quality,movement_mm\n"
 
@@ -93,4 +93,30 @@ test "a correction may be repeated in its file, but not contradicted" {
   expect parse_corrections(
     "{rows}2026-01-01,2026-01-13,{each("0.7,-2", "0.8,-3", "0.8,")}\n"
   ) fails BadLine { line: 4, .. }
+}
+
+expect parse_items(each("", "\n", " \r\n")).is_empty()
+
+test "a line has a date, or two that are parted by spaces or a comma" {
+  between = each(" ", "   ", "\t", ",", ", ", " , ")
+  expect parse_items("\u{feff}2026-01-25 \r\n\r\n 2026-01-01{between}2026-01-13{each("", " \r\n")}")
+    == [ItemLine { line: 1, item: :date(day(2)) }, ItemLine { line: 3, item: :pair(pair_of(0, 1)) }]
+}
+
+test "any other line is refused" {
+  line = each(
+    "2026-02-30",
+    ",",
+    "2026-01-01,",
+    ",2026-01-01",
+    "2026-01-01,,2026-01-13",
+    "2026-01-01;2026-01-13",
+    "2026-01-01 2026-01",
+    "2026-01-01 2026-01-01",
+    "2026-01-13 2026-01-01",
+    "2026-01-01 2026-01-13 2026-01-25",
+    "2026-01-01 2026-01-13,2026-01-25",
+  )
+
+  expect parse_items("2026-01-01\n\n{line}\n") fails BadLine { line: 3, .. }
 }

@@ -6,7 +6,7 @@ import system
 import time { Date }
 import ./input
 import ./network { MinQuality, Network, Percent, Progress, Refusal, Tolerance }
-import ./pair { Comparison, Pair }
+import ./pair { Comparison, Item, Pair }
 import ./plan { Batch, Budget }
 import ./report { Report }
 import ./storage
@@ -22,6 +22,8 @@ data RunOptions {
   dates: cli.File?,          // new image dates, one on each line
   results: cli.File?,        // finished comparisons, as CSV: first,second,quality,movement_mm
   corrections: cli.File?,    // results that replace those of finished pairs, in the same form
+  set_aside: cli.File?,      // dates or pairs to take out of use, one on each line
+  restore: cli.File?,        // dates or pairs to bring back, one on each line
   min_quality: MinQuality?,  // the lowest quality that works (0.3 at first, and remembered)
   tolerance: Tolerance?,     // how many mm a triangle may be off (5 at first, and remembered)
   // order no pair that's less than N% likely to work (0 at first, and remembered)
@@ -36,9 +38,16 @@ data ShowOptions {
 Command is cli.Cli
 
 data Results { file_name: Text = "", lines: List<input.ResultLine> = [] }
+data Items { file_name: Text = "", lines: List<input.ItemLine> = [] }
 
 // What's in the files that a run's options name. A file that isn't named counts as empty.
-data Given { dates: List<Date>, results: Results, corrections: Results }
+data Given {
+  dates: List<Date>,
+  results: Results,
+  corrections: Results,
+  set_aside: Items,
+  restore: Items,
+}
 
 // Each case holds the message for the user.
 type Failure = bad_input(Text) | storage_failed(Text) | output_lost(Text)
@@ -107,6 +116,7 @@ fn run(file: cli.File, options: RunOptions) {
       and has_thresholds(saved, loaded, options)
       and has_dates(saved, loaded, inputs.dates)
       and has_results(saved, loaded, inputs.results.lines, inputs.corrections.lines)
+      and has_set_aside(saved, loaded, inputs.set_aside.lines, inputs.restore.lines)
   }
 
   // So the claims of `order_batch` and `Report.of` hold of what's saved and printed.
@@ -174,6 +184,26 @@ spec fn gives(lines: [input.ResultLine], pair: Pair, comparison: Comparison) -> 
   any line in lines { line.pair == pair and line.comparison == comparison }
 }
 
+// What was named has been set aside or restored, and all else is as it was.
+spec fn has_set_aside(
+  saved: Network,
+  loaded: Network,
+  set_aside: [input.ItemLine],
+  restore: [input.ItemLine],
+) -> Bool {
+  every item: Item {
+    if saved.set_aside.has(item) {
+      not names(restore, item) and (names(set_aside, item) or loaded.set_aside.has(item))
+    } else {
+      not names(set_aside, item) and (names(restore, item) or not loaded.set_aside.has(item))
+    }
+  }
+}
+
+spec fn names(lines: [input.ItemLine], item: Item) -> Bool {
+  any line in lines { line.item == item }
+}
+
 // All that a run does between reading the network and saving it.
 fn advance(edit network: Network, options: RunOptions, given: Given) -> Report {
   proved require input.are_consistent(given.corrections.lines)
@@ -182,6 +212,10 @@ fn advance(edit network: Network, options: RunOptions, given: Given) -> Report {
   claim has_dates(network, old network, given.dates)
   claim if succeeds {
     has_results(network, old network, given.results.lines, given.corrections.lines)
+  }
+
+  claim if succeeds {
+    has_set_aside(network, old network, given.set_aside.lines, given.restore.lines)
   }
 
   claim if succeeds { result.next.size <= options.budget }
@@ -199,6 +233,7 @@ fn advance(edit network: Network, options: RunOptions, given: Given) -> Report {
   for date in given.dates { network.add_date(date) }
   record_results(edit network, given.results)
   record_corrections(edit network, given.corrections)
+  record_set_aside(edit network, given.set_aside, given.restore)
   batch = plan.order_batch(edit network, options.budget)
   Report.of(network, batch)
 }
@@ -206,6 +241,7 @@ fn advance(edit network: Network, options: RunOptions, given: Given) -> Report {
 fn record_results(edit network: Network, results: Results) {
   claim network.remembers(old network)
   claim identical(network.dates, (old network).dates)
+    and identical(network.set_aside, (old network).set_aside)
     and network.thresholds == (old network).thresholds
   claim if succeeds { has_results(network, old network, results.lines, []) }
   claim every pair, progress in network.pairs {
@@ -223,6 +259,7 @@ fn record_corrections(edit network: Network, corrections: Results) {
   proved require input.are_consistent(corrections.lines)
   claim network.remembers(old network)
   claim identical(network.dates, (old network).dates)
+    and identical(network.set_aside, (old network).set_aside)
     and network.thresholds == (old network).thresholds
   claim if succeeds { has_results(network, old network, [], corrections.lines) }
   claim every pair, progress in network.pairs {
@@ -232,6 +269,37 @@ fn record_corrections(edit network: Network, corrections: Results) {
   for correction in corrections.lines {
     network.correct(correction.pair, correction.comparison) catch refusal {
       fail refused(corrections.file_name, correction.line, refusal)
+    }
+  }
+}
+
+fn record_set_aside(edit network: Network, set_aside: Items, restore: Items) {
+  claim identical(network.dates, (old network).dates)
+    and identical(network.pairs, (old network).pairs)
+    and identical(network.replaced, (old network).replaced)
+    and network.thresholds == (old network).thresholds
+  claim if succeeds {
+    has_set_aside(network, old network, set_aside.lines, restore.lines)
+  }
+
+  var lines_aside = Map<Item, Int>()
+  for named in set_aside.lines {
+    network.put_aside(named.item) catch refusal {
+      fail refused(set_aside.file_name, named.line, refusal)
+    }
+
+    lines_aside[named.item] = named.line
+  }
+
+  for named in restore.lines {
+    if lines_aside.get(named.item) is some(line) {
+      problem =
+        "{named.item} is also set aside in this run, by line {line} of {set_aside.file_name}"
+      fail bad_line(restore.file_name, input.BadLine { line: named.line, problem })
+    }
+
+    network.restore(named.item) catch refusal {
+      fail refused(restore.file_name, named.line, refusal)
     }
   }
 }
@@ -285,6 +353,8 @@ fn read_given(options: RunOptions) -> Given {
     } else {
       Results {}
     },
+    set_aside: if options.set_aside is some(file) { read_items(file) } else { Items {} },
+    restore: if options.restore is some(file) { read_items(file) } else { Items {} },
   }
 }
 
@@ -303,6 +373,12 @@ fn read_corrections(file: cli.File) -> Results {
   text = read_input(file)
   lines = input.parse_corrections(text) catch e { fail bad_line(file.text(), e) }
   Results { file_name: file.text(), lines }
+}
+
+fn read_items(file: cli.File) -> Items {
+  text = read_input(file)
+  lines = input.parse_items(text) catch e { fail bad_line(file.text(), e) }
+  Items { file_name: file.text(), lines }
 }
 
 fn read_input(file: cli.File) -> Text {

@@ -28,6 +28,17 @@ pub fn in_date_order(pairs: [Pair]) -> List<Pair> {
 // What the team can set aside.
 pub type Item = date(Date) | pair(Pair)
 
+pub Item is Json
+
+pub Item is Shown {
+  fn text(self) -> Text {
+    match self {
+      :date(date) => "{date}"
+      :pair(pair) => "{pair}"
+    }
+  }
+}
+
 pub fn Item.dates(self) -> List<Date> {
   match self {
     :date(date) => [date]
