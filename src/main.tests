@@ -955,6 +955,36 @@ test "two commands at once act as if one ran after the other" with scenarios {
   })
 }
 
+table Overruling | arguments: Str {
+  set_aside      | "run net --budget 1 --set-aside aside"
+  restore        | "run net --budget 1 --restore aside"
+  correct        | "run net --budget 0 --corrections fixed"
+  correct_again  | "run net --budget 0 --corrections results"
+}
+
+fn write_overrulings() {
+  write_network_with_a_wrong_pair()
+  write_file("aside", "2026-04-25 2026-05-19\n")
+  write_results(["2026-04-25,2026-05-19,0.61,-4.1"], "fixed")
+  write_results(["2026-04-25,2026-05-19,0.66,-4.3"])
+}
+
+test "two runs that overrule at once act as if one ran after the other" with scenarios {
+  with_network(() => {
+    write_overrulings()
+    check_concurrent(each(Overruling.all).arguments, each(Overruling.all).arguments)
+  })
+}
+
+test "whatever fails, a run that overrules is saved whole or not at all" with scenarios {
+  with_network(() => {
+    write_overrulings()
+    check_all_or_nothing("run net --budget 9 --set-aside aside --corrections fixed", reads: [
+      "show net",
+    ])
+  })
+}
+
 test "whatever fails, a run is saved whole or not at all" with scenarios {
   with_network(() => {
     write_results(["2026-04-01,2026-04-13,0.8,-2"])

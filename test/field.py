@@ -12,12 +12,18 @@ SINKING_MM_A_DAY = 0.1
 CYCLE_MM = 28
 
 
+def write_lines(name, lines):
+    with open(name, "w") as file:
+        file.writelines(f"{line}\n" for line in lines)
+
+
+def write_results(name, rows):
+    write_lines(name, ["first,second,quality,movement_mm"] + [",".join(map(str, row)) for row in rows])
+
+
 def run(network, budget, dates, results, *options):
-    with open("dates", "w") as file:
-        file.writelines(f"{date}\n" for date in dates)
-    with open("results", "w") as file:
-        file.write("first,second,quality,movement_mm\n")
-        file.writelines(",".join(map(str, row)) + "\n" for row in results)
+    write_lines("dates", dates)
+    write_results("results", results)
     arguments = ["--budget", str(budget), "--dates", "dates", "--results", "results", "--json"]
     report = json.loads(pairnet("run", network, *arguments, *options))
     assert len(report["next"]) <= budget
@@ -89,6 +95,44 @@ def ten_years_of_daily_images():
     assert len(segment["points"]) == len(dates) and worst_error(segment) < 0.001
 
 
+def five_years_with_winter_set_aside():
+    """With no lowest chance, the snowy dates would take most of the orders."""
+    rng = random.Random(1)
+    dates = [START + datetime.timedelta(12 * image) for image in range(150)]
+    pairnet("init", "snowy")
+    results = []
+    for date in dates:
+        write_lines("aside", [date] if is_snowy(date) else [])
+        report = run("snowy", 6, [date], results, "--set-aside", "aside")
+        pairs = pairs_in(report["next"])
+        assert not any(is_snowy(end) for pair in pairs for end in pair)
+        results = [compare(*pair, False, rng) for pair in pairs]
+
+    report = run("snowy", 0, [], results)
+    [segment] = report["history"]
+    assert [point["date"] for point in segment["points"]] == [
+        str(date) for date in dates if not is_snowy(date)
+    ]
+    assert report["set_aside"]["dates"] == [str(date) for date in dates if is_snowy(date)]
+
+
+def archive_that_is_overruled_whole():
+    """Every result is corrected, and then everything is set aside and restored."""
+    dates = [START + datetime.timedelta(day) for day in range(3650)]
+    pairs = [pair for gap in range(1, 11) for pair in zip(dates, dates[gap:])]
+    results = [(a, b, 0.8, 0) for a, b in pairs]
+    write_results("fixed", [(a, b, 0.8, -SINKING_MM_A_DAY * (b - a).days) for a, b in pairs])
+    write_lines("all", dates + [f"{a} {b}" for a, b in pairs])
+    pairnet("init", "overruled")
+    corrected = run("overruled", 100, dates, results, "--corrections", "fixed")
+    [segment] = corrected["history"]
+    assert pairs_in(corrected["replaced"]) == sorted(pairs) and worst_error(segment) < 0.001
+
+    report = run("overruled", 100, dates, results, "--set-aside", "all")
+    assert not any(report["counts"].values()) and len(report["set_aside"]["pairs"]) == len(pairs)
+    assert run("overruled", 100, dates, results, "--restore", "all") == corrected
+
+
 def archive_with_one_reference_date():
     """Every pair needs a check, and any other pair could support it."""
     dates = [START + datetime.timedelta(day) for day in range(2001)]
@@ -108,5 +152,7 @@ def archive_with_every_pair_held_back():
 
 five_years_of_images()
 ten_years_of_daily_images()
+five_years_with_winter_set_aside()
+archive_that_is_overruled_whole()
 archive_with_one_reference_date()
 archive_with_every_pair_held_back()
