@@ -76,6 +76,15 @@ pub fn Review.of(network: Network) -> Review {
   review(network.measurements(), network.thresholds.tolerance)
 }
 
+// If two networks differ only in pairs that are out of use, they clear and blame the same pairs,
+// and accept the same movements.
+pub proof fn pairs_out_of_use_have_no_say(a: Network, b: Network) {
+  require a.thresholds == b.thresholds and identical(a.pairs_in_use(), b.pairs_in_use())
+  claim if Review.of(a) returns one {
+    if Review.of(b) returns other { identical(one, other) }
+  }
+}
+
 fn review(measured: Map<Pair, Measurement>, tolerance: Tolerance) -> Review {
   claim every pair: Pair {
     result.accepted.get(pair) == if result.suspects.has(pair) { none } else { measured.get(pair) }

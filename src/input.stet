@@ -57,7 +57,11 @@ pub fn parse_corrections(text: Str) -> List<ResultLine> {
 
   rows = parse_results(text)
   var firsts = Map<Pair, ResultLine>()
-  for row in rows {
+  for at, row in rows {
+    invariant every done in rows[..at] {
+      firsts.get(done.pair) is some(kept) and kept.comparison == done.comparison
+    }
+
     first = firsts.get_or_insert(row.pair, row)
     if first.comparison != row.comparison {
       problem = "{row.pair} has a different correction on line {first.line}"

@@ -234,6 +234,11 @@ fn advance(edit network: Network, options: RunOptions, given: Given) -> Report {
   record_results(edit network, given.results)
   record_corrections(edit network, given.corrections)
   record_set_aside(edit network, given.set_aside, given.restore)
+  prove every pair, _ in (old network).pairs { network.pairs.has(pair) }
+  prove every pair, progress in network.pairs {
+    if progress is :pending { (old network).pairs.has(pair) }
+  }
+
   batch = plan.order_batch(edit network, options.budget)
   Report.of(network, batch)
 }
@@ -266,7 +271,9 @@ fn record_corrections(edit network: Network, corrections: Results) {
     if progress is :pending { (old network).pairs.has(pair) }
   }
 
-  for correction in corrections.lines {
+  for at, correction in corrections.lines {
+    invariant has_results(network, old network, [], corrections.lines[..at])
+
     network.correct(correction.pair, correction.comparison) catch refusal {
       fail refused(corrections.file_name, correction.line, refusal)
     }
@@ -283,7 +290,10 @@ fn record_set_aside(edit network: Network, set_aside: Items, restore: Items) {
   }
 
   var lines_aside = Map<Item, Int>()
-  for named in set_aside.lines {
+  for at, named in set_aside.lines {
+    invariant has_set_aside(network, old network, set_aside.lines[..at], [])
+    invariant every item: Item { lines_aside.has(item) == names(set_aside.lines[..at], item) }
+
     network.put_aside(named.item) catch refusal {
       fail refused(set_aside.file_name, named.line, refusal)
     }
@@ -291,7 +301,9 @@ fn record_set_aside(edit network: Network, set_aside: Items, restore: Items) {
     lines_aside[named.item] = named.line
   }
 
-  for named in restore.lines {
+  for at, named in restore.lines {
+    invariant has_set_aside(network, old network, set_aside.lines, restore.lines[..at])
+
     if lines_aside.get(named.item) is some(line) {
       problem =
         "{named.item} is also set aside in this run, by line {line} of {set_aside.file_name}"
@@ -344,6 +356,47 @@ fn print(report: Report, min_chance: Percent, as_json: Bool) {
 
 fn read_given(options: RunOptions) -> Given {
   claim if succeeds { input.are_consistent(result.corrections.lines) }
+  claim if succeeds {
+    if options.dates is some(named) {
+      any read_dates(file) returned dates { file == named and result.dates == dates }
+    } else {
+      result.dates.is_empty()
+    }
+  }
+
+  claim if succeeds {
+    if options.results is some(named) {
+      any read_results(file) returned results { file == named and result.results == results }
+    } else {
+      result.results.lines.is_empty()
+    }
+  }
+
+  claim if succeeds {
+    if options.corrections is some(named) {
+      any read_corrections(file) returned results {
+        file == named and result.corrections == results
+      }
+    } else {
+      result.corrections.lines.is_empty()
+    }
+  }
+
+  claim if succeeds {
+    if options.set_aside is some(named) {
+      any read_items(file) returned items { file == named and result.set_aside == items }
+    } else {
+      result.set_aside.lines.is_empty()
+    }
+  }
+
+  claim if succeeds {
+    if options.restore is some(named) {
+      any read_items(file) returned items { file == named and result.restore == items }
+    } else {
+      result.restore.lines.is_empty()
+    }
+  }
 
   Given {
     dates: if options.dates is some(file) { read_dates(file) } else { [] },
@@ -359,23 +412,39 @@ fn read_given(options: RunOptions) -> Given {
 }
 
 fn read_dates(file: cli.File) -> List<Date> {
+  claim if succeeds { last input.parse_dates returned parsed and result == parsed }
+
   text = read_input(file)
   input.parse_dates(text) catch e { fail bad_line(file.text(), e) }
 }
 
 fn read_results(file: cli.File) -> Results {
+  claim if succeeds {
+    last input.parse_results returned parsed and result.lines == parsed
+  }
+
   text = read_input(file)
   lines = input.parse_results(text) catch e { fail bad_line(file.text(), e) }
   Results { file_name: file.text(), lines }
 }
 
 fn read_corrections(file: cli.File) -> Results {
+  claim if succeeds {
+    last input.parse_corrections returned parsed and result.lines == parsed
+  }
+
+  claim if succeeds { input.are_consistent(result.lines) }
+
   text = read_input(file)
   lines = input.parse_corrections(text) catch e { fail bad_line(file.text(), e) }
   Results { file_name: file.text(), lines }
 }
 
 fn read_items(file: cli.File) -> Items {
+  claim if succeeds {
+    last input.parse_items returned parsed and result.lines == parsed
+  }
+
   text = read_input(file)
   lines = input.parse_items(text) catch e { fail bad_line(file.text(), e) }
   Items { file_name: file.text(), lines }

@@ -149,6 +149,11 @@ pub fn Network.correct(edit self, pair: Pair, comparison: Comparison) {
     identical(self, old self)
   }
 
+  claim every other: Pair, had: Comparison {
+    @results(other).has(had)
+      == ((old self).results(other).has(had) or (succeeds and other == pair and had == comparison))
+  }
+
   claim every other: Pair {
     other == pair
       or (@pairs.get(other) == (old @pairs).get(other)
@@ -275,9 +280,23 @@ pub fn Network.measurements(self) -> Map<Pair, Measurement> {
     result.get(pair) == if @is_out_of_use(pair) { none } else { @measurement(pair) }
   }
 
+  @thresholds.measurements(@pairs_in_use())
+}
+
+fn Thresholds.measurements(self, pairs: Map<Pair, Progress>) -> Map<Pair, Measurement> {
+  claim every pair: Pair {
+    result.get(pair)
+      == if pairs.get(pair) is some(:finished(comparison)) {
+        @measurement(comparison)
+      } else {
+        none
+      }
+  }
+
   var measurements = Map<Pair, Measurement>()
-  for pair, _ in @pairs_in_use() {
-    if @measurement(pair) is some(measured) { measurements[pair] = measured }
+  for pair, progress in pairs {
+    :finished(comparison) = progress else continue
+    if @measurement(comparison) is some(measured) { measurements[pair] = measured }
   }
 
   measurements

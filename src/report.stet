@@ -7,7 +7,7 @@ import ./groups { is_chained, is_in_a_pair }
 import ./history { History, Segment }
 import ./network { Network, Percent, Progress }
 import ./outlook { Feature, Gap, Outlook, Season }
-import ./pair { Item, Movement, Pair, Quality, in_date_order }
+import ./pair { Comparison, Item, Movement, Pair, Quality, in_date_order }
 import ./plan { Batch, expected_links }
 import ./reconnect { HeldBack, is_held_back }
 
@@ -47,12 +47,27 @@ pub data Suspect { pair: Pair, triangles: Tally }
 // A pair is only here if it was itself set aside, and not just because one of its dates was.
 pub data SetAside { dates: List<Date>, pairs: List<Pair> }
 
+spec fn SetAside.lists(self, items: Set<Item>) -> Bool {
+  (every date: Date { @dates.has(date) == items.has(:date(date)) })
+    and every pair: Pair { @pairs.has(pair) == items.has(:pair(pair)) }
+}
+
 // A result that a correction has replaced.
 pub data Replaced { pair: Pair, quality: Quality, movement: Movement? }
 
 pub Replaced is Json {
   movement as "movement_mm"
   writes_null = true
+}
+
+spec fn lists_replaced(listed: [Replaced], network: Network) -> Bool {
+  (every pair, earlier in network.replaced, was in earlier {
+    listed.has(Replaced { pair, quality: was.quality, movement: was.movement })
+  })
+    and every entry in listed {
+      network.replaced.get(entry.pair) is some(earlier)
+        and earlier.has(Comparison { quality: entry.quality, movement: entry.movement })
+    }
 }
 
 // How the pairs in one season, or with one gap, have turned out.
@@ -89,6 +104,11 @@ pub fn Report.of(network: Network, batch: Batch) -> Report {
     result.unchecked.has(pair) == is_unchecked(pair, Review.of(network).accepted)
   }
 
+  claim result.set_aside.lists(network.set_aside)
+  claim lists_replaced(result.replaced, network)
+
+  // Nothing that's out of use has a say in the movements.
+  claim result.history == History.of(network.dates_in_use(), Review.of(network).accepted).segments
   claim every segment in result.history {
     every a in segment.points, b in segment.points {
       is_chained(Review.of(network).accepted.keys(), a.date, b.date)
@@ -118,6 +138,8 @@ pub fn Report.of(network: Network, batch: Batch) -> Report {
   movement = History.of(network.dates_in_use(), review.accepted)
   next = orders(batch.reconnecting, :reconnect, outlook) + orders(batch.checks, :check, outlook)
   ordered_now = Set.of(next.map(order => order.pair))
+  unchecked = in_date_order(review.unchecked.keys())
+  prove every pair: Pair { unchecked.has(pair) == review.unchecked.has(pair) }
   Report {
     counts: count(network, review),
     next,
@@ -125,7 +147,7 @@ pub fn Report.of(network: Network, batch: Batch) -> Report {
     pending: in_date_order(network.pending().filter(pair => not ordered_now.has(pair))),
     suspects: in_date_order(review.suspects.keys())
       .map(pair => Suspect { pair, triangles: review.tallies[pair] }),
-    unchecked: in_date_order(review.unchecked.keys()),
+    unchecked,
     set_aside: SetAside.of(network.set_aside),
     replaced: replaced_results(network),
     history: movement.segments,
@@ -159,8 +181,18 @@ fn orders(pairs: [Pair], reason: Reason, outlook: Outlook) -> List<Order> {
 }
 
 fn SetAside.of(items: Set<Item>) -> SetAside {
+  claim result.lists(items)
+
   var dates = List<Date>(), pairs = List<Pair>()
   for item in items {
+    invariant every date: Date {
+      dates.has(date) == (items.has(:date(date)) and not _rest.has(:date(date)))
+    }
+
+    invariant every pair: Pair {
+      pairs.has(pair) == (items.has(:pair(pair)) and not _rest.has(:pair(pair)))
+    }
+
     match item {
       :date(date) => dates.push(date)
       :pair(pair) => pairs.push(pair)
@@ -171,6 +203,8 @@ fn SetAside.of(items: Set<Item>) -> SetAside {
 }
 
 fn replaced_results(network: Network) -> List<Replaced> {
+  claim lists_replaced(result, network)
+
   in_date_order(network.replaced.keys()).flat_map(pair => {
     network.replaced[pair].map(was => Replaced {
       pair,
