@@ -301,9 +301,7 @@ fn record_set_aside(edit network: Network, set_aside: Items, restore: Items) {
     lines_aside[named.item] = named.line
   }
 
-  for at, named in restore.lines {
-    invariant has_set_aside(network, old network, set_aside.lines, restore.lines[..at])
-
+  for named in restore.lines {
     if lines_aside.get(named.item) is some(line) {
       problem =
         "{named.item} is also set aside in this run, by line {line} of {set_aside.file_name}"

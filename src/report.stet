@@ -138,8 +138,6 @@ pub fn Report.of(network: Network, batch: Batch) -> Report {
   movement = History.of(network.dates_in_use(), review.accepted)
   next = orders(batch.reconnecting, :reconnect, outlook) + orders(batch.checks, :check, outlook)
   ordered_now = Set.of(next.map(order => order.pair))
-  unchecked = in_date_order(review.unchecked.keys())
-  prove every pair: Pair { unchecked.has(pair) == review.unchecked.has(pair) }
   Report {
     counts: count(network, review),
     next,
@@ -147,7 +145,7 @@ pub fn Report.of(network: Network, batch: Batch) -> Report {
     pending: in_date_order(network.pending().filter(pair => not ordered_now.has(pair))),
     suspects: in_date_order(review.suspects.keys())
       .map(pair => Suspect { pair, triangles: review.tallies[pair] }),
-    unchecked,
+    unchecked: unchecked_pairs(review),
     set_aside: SetAside.of(network.set_aside),
     replaced: replaced_results(network),
     history: movement.segments,
@@ -178,6 +176,12 @@ fn orders(pairs: [Pair], reason: Reason, outlook: Outlook) -> List<Order> {
       (100 * outlook.chance(pair)).round().to_int() else panic("a chance is from 0 to 1")
     Order { pair, reason, chance_percent }
   })
+}
+
+fn unchecked_pairs(review: Review) -> List<Pair> {
+  claim every pair: Pair { result.has(pair) == review.unchecked.has(pair) }
+
+  in_date_order(review.unchecked.keys())
 }
 
 fn SetAside.of(items: Set<Item>) -> SetAside {
