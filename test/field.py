@@ -18,7 +18,8 @@ def write_lines(name, lines):
 
 
 def write_results(name, rows):
-    write_lines(name, ["first,second,quality,movement_mm"] + [",".join(map(str, row)) for row in rows])
+    header = "first,second,quality,movement_mm"
+    write_lines(name, [header] + [",".join(map(str, row)) for row in rows])
 
 
 def run(network, budget, dates, results, *options):
