@@ -66,7 +66,7 @@ comparison that failed or was lost, leave the movement empty, or write NaN, and 
 if it has none. A movement of 9,999 mm or more, either way, is taken as a no-data marker, so that
 comparison has failed too, whatever its quality.
 
-A result can't be changed later. So a results file whose last row has no line break after it is
+Only a correction can change a result. So a results file whose last row has no line break after it is
 refused, since it may be cut short. If it's whole, add the line break. This can't catch a cut that
 falls just after a line break, or a cut row that was given one afterward, so don't pass a file that's
 still being written. A blank file, a header alone and a file of dates need no last line break.
@@ -93,12 +93,57 @@ In JSON that's `"held_back":{"pairs":2,"best_chance_percent":59}`, or null if th
 It exits with 1 if the network file can't be read or saved, and with 2 for bad input, in which case
 nothing changes. 3 means that the report couldn't be printed. The run was saved, so use `show`.
 
+## Overruling a date, a pair or a result
+
+Three options of `run` each name a file. They apply after `--dates` and `--results`, and before any
+pair is ordered. To go on with the example:
+
+```sh
+# One pair is plainly wrong, and the last image is poor.
+printf '%s\n' '2026-04-25 2026-05-19' 2026-05-19 > aside.txt
+pairnet run site.json --budget 0 --set-aside aside.txt
+
+# The pair has been reprocessed, and the image will do after all.
+printf '%s\n' first,second,quality,movement_mm 2026-04-25,2026-05-19,0.61,-4.1 > fixed.csv
+pairnet run site.json --budget 0 --corrections fixed.csv --restore aside.txt
+```
+
+The first of those reports has the first of these sections, and the second has the other. In JSON
+they're `set_aside` and `replaced`, which are always there.
+
+```text
+Set aside:
+  2026-05-19
+  2026-04-25 2026-05-19
+
+Replaced results:
+  2026-04-25 2026-05-19  quality 0.580000, 23.600 mm
+```
+
+**`--set-aside` and `--restore`** take a known date on each line, or a pair: two dates, earlier
+first, parted by spaces or a comma. A pair is *out of use* while it's set aside, or either of its
+dates is. It isn't ordered or counted, is in no triangle and joins no dates, so setting aside a
+pending pair frees its gap for another order. It still takes a result or a correction, which counts
+for learning and in the tables by season and gap. Restoring brings back what was there. Restoring a
+date doesn't restore a pair that was itself set aside, nor the reverse, and giving a date again
+doesn't restore it. One run can't both set aside and restore the same thing.
+
+**`--corrections`** has the form and rules of a results file. Each row replaces the result of a
+finished pair, for every purpose, and the network file keeps the old one. A file can't have two
+different corrections for one pair. `--results` may repeat any result that a pair ever had, so you
+can keep passing one growing file. But don't pass an outdated file of corrections, since it would
+put its results back.
+
+A network file from before these options opens with nothing set aside or replaced. After its next
+run, the older program refuses it.
+
 ## How it decides
 
 - **Suspects.** In a triangle that doesn't add up, the suspect is the pair that fails the largest
-  share of its triangles, along with any that tie. Later results can clear it. A pair that worked
-  and isn't suspect is *accepted*. It's listed as *unchecked* unless it's in a triangle of three
-  accepted pairs. An error can go unseen in an unchecked pair, or where two cancel in a triangle.
+  share of its triangles, along with any that tie. Later results can clear it. A pair that worked,
+  is in use and isn't suspect is *accepted*. It's listed as *unchecked* unless it's in a triangle of
+  three accepted pairs. An error can go unseen in an unchecked pair, or where two cancel in a
+  triangle.
 - **History.** Each connected group of dates is fitted by least squares, weighted by quality, and
   starts from zero at its own first date.
 - **Learning.** A pair's chance comes from how earlier pairs did that share its seasons, months, gap
@@ -112,9 +157,12 @@ nothing changes. 3 means that the report couldn't be printed. The run was saved,
 **The history**
 - Two dates are in the same movement history just when a chain of accepted pairs joins them. Every
   accepted pair's dates are there, each once and in order. The dates that are listed as having no
-  accepted pair are just those that have none.
+  accepted pair are just those that have none, and aren't set aside.
 - A pair is accepted just when it finished with enough quality and a movement of less than 9,999 mm
-  either way, and isn't suspect. It keeps the movement and the quality that were recorded for it.
+  either way, is in use, and isn't suspect. It keeps the movement and the quality of its current
+  result.
+- A pair that's out of use has no say in which pairs are accepted, suspect or unchecked. The history
+  is worked out from just the accepted pairs and the dates that aren't set aside.
 - No triangle of accepted pairs is off by more than the tolerance, and every suspect is in a
   triangle that is.
 - The pairs that are listed as unchecked are just the accepted ones that are in no triangle of three
@@ -122,18 +170,25 @@ nothing changes. 3 means that the report couldn't be printed. The run was saved,
 
 **The orders**
 - A batch has no finished or pending pair, has none twice, and never exceeds `--budget`. It has no
-  pair whose estimated chance is below `--min-chance`.
+  pair that's out of use, or whose estimated chance is below `--min-chance`.
 - A batch has checks, or spare budget, only if no untried pair would join dates that are still
   separated. Pending pairs count as joining their dates, and pairs below `--min-chance` are left out.
   Each pair that's marked `reconnect` does join separated dates.
 - The report says that pairs are held back just when an untried pair below `--min-chance` would join
   dates that are still separated, counting the pairs that were just ordered as pending.
+- In those two rules, a pair that's out of use joins no dates, and doesn't count as untried.
 
 **Saving and printing**
 - A run prints its report only after its save has succeeded. The report is of the network that it
-  saved: its next pairs are just the ones that became pending, and it lists the other pending pairs.
-- That network has every date, pair and result that the run loaded, with no result altered. It has
-  the dates, results and thresholds that the run was given, and no other new date or result.
+  saved: its next pairs are just the ones that became pending, and it lists the other pending pairs
+  that are in use. It lists just the dates and pairs that are set aside, and just the results that
+  were replaced.
+- That network has every date, pair and result that the run loaded, replaced results included. It
+  has the dates, results and thresholds that the run was given, and no other new date or result.
+- Each correction is then its pair's current result, and the pair's earlier results are kept in
+  order. No other finished pair's result has changed.
+- What the run was told to set aside is set aside, and what it was told to restore isn't. Nothing
+  else is set aside or restored.
 - When a saved network is read, it's the same network. `show` changes no file.
 - What `--json` prints is JSON for the whole report.
 
@@ -145,19 +200,24 @@ running out of memory.
 - Parsing the input, the error messages and the exit codes.
 - The text form of the report, and the counts in both forms, including how many pairs are held back
   and the best of their chances.
+- The order in which the report lists what's set aside or replaced, and how often it lists each.
 - The movement figures, and the choice of which pair to blame or to order, including whether a check
   is ordered at all.
 - The chances, and comparing one with a `--min-chance` above 0. The proofs take that answer as given.
+- That a result which is out of use still counts for learning.
 - That a file which was saved is never refused, and that a run is saved whole despite a crash or
   another run at the same time.
 
 **Checked each time the network file is read:** that it has its dates, pairs and thresholds, that
-each value is in range, and that each pair is there once, between known dates.
+each value is in range, and that each pair is there once, between known dates. What's set aside has
+to have known dates, and a replaced result has to be a finished pair's.
 
 ## Size
 
 A first run on 600 dates takes 0.1 s. It weighs every possible pair, so 3,650 dates take about 2 s
 and 0.5 GB, and 10,000 take 17 s and 4 GB. With 3,650 dates and 36,000 results, a run takes about 1 s.
+Correcting all of those results adds little. Setting things aside can separate dates, and then the
+pairs between them are weighed as in a first run.
 
 With a `--min-chance` above 0, both `run` and `show` also weigh every untried pair between separated
 dates, to count those that are held back. If no dates are joined yet, that adds 1.5 s for 3,650 dates
