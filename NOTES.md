@@ -1,11 +1,14 @@
 # Notes
 
 ## Open questions about the spec
-None.
+- What should `rate` give for a period whose dates are in separate movement histories? The ticket
+  doesn't say. Each history starts from its own zero, so one line through them would break rule 1.
+  For now there's no rate (exit 4), and the team can choose a period within one history.
 
 ## Rules that must always hold
-1. No movement is reported between dates that lack a chain of accepted pairs. (The list of
-   replaced results only quotes what the team gave, so it has their figures, chain or no chain.)
+1. No movement is reported between dates that lack a chain of accepted pairs, and so no rate is
+   fitted through such dates. (The list of replaced results only quotes what the team gave, so it
+   has their figures, chain or no chain.)
 2. A finished or pending pair is never ordered again, whatever is set aside, restored or corrected.
 3. No extra check is ordered while a pair that would reconnect separated dates is left unordered
    (unless the team's own `--min-chance` rules that pair out, or it's out of use).
@@ -22,6 +25,8 @@ None.
     the report says so.
 12. Nothing that's out of use is ordered, affects the movement history, or clears or blames another
     pair. A pair is out of use if it's set aside, or either of its dates is.
+13. `rate` changes no file, and orders nothing.
+14. The rate comes from the same figures that `show` prints for that network.
 
 ## Other rules that a user would notice
 - `init` never replaces a file, and `run` never starts one, so a mistyped name can't reorder work.
@@ -74,3 +79,8 @@ None.
   one may stop all orders.
 - Pairs are reported as held back even if the budget has run out, or an allowed pair could join the
   same dates. Checks that `--min-chance` rules out aren't counted.
+- `--from` and `--to` only choose among the history's dates. Pairs outside the period still shape
+  the movements, and the chain that joins two of its dates may leave it.
+- Even one date from another history stops a rate. So two histories that overlap in time may leave a
+  period with no rate, until a pair joins them or one is set aside.
+- A `--from` that equals `--to` is allowed, but holds one date at most, so it has no rate.
