@@ -8,6 +8,7 @@ import ./input
 import ./network { MinQuality, Network, Percent, Progress, Refusal, Tolerance }
 import ./pair { Comparison, Item, Pair }
 import ./plan { Batch, Budget }
+import ./rate { NoRate, Period, Rate }
 import ./report { Report }
 import ./storage
 
@@ -16,6 +17,7 @@ type Command =
   | init(network: cli.File)               // start a new network file
   | run(network: cli.File, RunOptions)    // record what's new, and order the next pairs
   | show(network: cli.File, ShowOptions)  // print the report, and change nothing
+  | rate(network: cli.File, RateOptions)  // print the movement in mm a year, and change nothing
 
 data RunOptions {
   budget: Budget,            // the most pairs that this run may order
@@ -35,6 +37,16 @@ data ShowOptions {
   json: Bool,  // print the report as JSON
 }
 
+data RateOptions {
+  from: Date?,  // leave out the dates before this one
+  to: Date?,    // leave out the dates after this one
+  json: Bool,   // print the rate as JSON
+} where are_in_order(from, to), "--from is later than --to"
+
+fn are_in_order(from: Date?, to: Date?) -> Bool {
+  not (from is some(first) and to is some(last) and first > last)
+}
+
 Command is cli.Cli
 
 data Results { file_name: Text = "", lines: List<input.ResultLine> = [] }
@@ -50,7 +62,7 @@ data Given {
 }
 
 // Each case holds the message for the user.
-type Failure = bad_input(Text) | storage_failed(Text) | output_lost(Text)
+type Failure = bad_input(Text) | storage_failed(Text) | output_lost(Text) | no_rate(Text)
 
 // The network file is only started by `create`, and only changed by a run.
 claim never uses files except [files.read, storage.create, storage.update]
@@ -71,6 +83,7 @@ fn main() -> u8 {
       :storage_failed(message) => report_error(1, message)
       :bad_input(message) => report_error(2, message)
       :output_lost(message) => report_error(3, message)
+      :no_rate(message) => report_error(4, message)
     }
   }
 
@@ -86,6 +99,7 @@ fn perform(command: Command) {
     :init(file) => storage.create(file.path()) catch e { fail storage_failure(e) }
     :run(file, options) => run(file, options)
     :show(file, options) => show(file, options)
+    :rate(file, options) => show_rate(file, options)
   }
 }
 
@@ -333,14 +347,35 @@ fn show(file: cli.File, options: ShowOptions) {
       and min_chance == loaded.thresholds.min_chance
   }
 
-  network = storage.load(file.path()) catch e {
+  network = load(file)
+  print(Report.of(network, Batch {}), network.thresholds.min_chance, options.json)
+}
+
+fn show_rate(file: cli.File, options: RateOptions) {
+  history = report.history_of(load(file))
+  period = Period { from: options.from, to: options.to }
+  fitted = Rate.of(history, period) catch reason { fail no_rate(reason) }
+  write_output(if options.json { fitted.to_json() } else { fitted.to_text() })
+}
+
+fn no_rate(reason: NoRate) -> Failure {
+  problem = match reason {
+    :no_dates => "it takes two dates with a known movement, and the period has none"
+    :one_date(date) => "it takes two dates with a known movement, and the period has only {date}"
+    :separated(pair) => "no chain of accepted pairs joins {pair.first} and {pair.second}. "
+      + "Use --from and --to to keep within one movement history"
+  }
+
+  :no_rate("no rate: {problem}")
+}
+
+fn load(file: cli.File) -> Network {
+  storage.load(file.path()) catch e {
     match e {
       io.Error(error) => fail storage_failure(error)
       json.Error(error) => fail damaged(file, error)
     }
   }
-
-  print(Report.of(network, Batch {}), network.thresholds.min_chance, options.json)
 }
 
 fn print(report: Report, min_chance: Percent, as_json: Bool) {
@@ -348,7 +383,10 @@ fn print(report: Report, min_chance: Percent, as_json: Bool) {
     io.printed() == if as_json { report.to_json().bytes } else { report.to_text(min_chance).bytes }
   }
 
-  output = if as_json { report.to_json() } else { report.to_text(min_chance) }
+  write_output(if as_json { report.to_json() } else { report.to_text(min_chance) })
+}
+
+fn write_output(output: Str) {
   io.write_stdout(output) catch e { fail Failure.output_lost("the report is incomplete: {e}") }
 }
 

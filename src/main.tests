@@ -38,13 +38,14 @@ test "a network is never replaced, or started by a mistyped name" with scenarios
     expect run_command("init net") == refusal(1, "net: it already exists")
     expect run_command("run nett --budget 0") == refusal(1, "nett: no such file or folder")
     expect run_command("show nett") == refusal(1, "nett: no such file or folder")
+    expect run_command("rate nett") == refusal(1, "nett: no such file or folder")
   })
 }
 
-// Both commands have to refuse the file `net`, and leave it as it is.
+// Every command that reads it has to refuse the file `net`, and leave it as it is.
 fn expect_damaged(contents: Str, problem: Str) {
   write_file("net", contents)
-  expect run_command(each("run net --budget 9 --dates spring", "show net"))
+  expect run_command(each("run net --budget 9 --dates spring", "show net", "rate net"))
     == refusal(1, "net isn't a network file, or is damaged: {problem}")
   expect read_file("net") == contents
 }
@@ -942,10 +943,128 @@ test "nothing is both set aside and restored in one run" with scenarios {
   })
 }
 
+// The last pair has `last_movement`, which makes its triangle add up unless it's changed.
+fn write_sinking_network(last_movement: Str = "-6.900") {
+  write_old_network("{spring}2026-05-31", [
+    `2026-04-01 2026-04-13 {"finished":{"quality":0.820000,"movement":-2.100}}`,
+    `2026-04-13 2026-04-25 {"finished":{"quality":0.770000,"movement":-1.800}}`,
+    `2026-04-01 2026-04-25 {"finished":{"quality":0.640000,"movement":-4.200}}`,
+    `2026-04-25 2026-05-07 {"finished":{"quality":0.710000,"movement":-3.000}}`,
+    `2026-05-07 2026-05-31 {"finished":{"quality":0.740000,"movement":-3.300}}`,
+    `2026-04-25 2026-05-31 {"finished":{"quality":0.580000,"movement":` + last_movement + "}}",
+  ])
+}
+
+test "the rate is of the whole history or of a period, and changes no file" with scenarios {
+  with_network(() => {
+    write_sinking_network()
+    saved = read_file("net")
+    expect run_command(each("rate net", "rate net --from 2026-04-01 --to 2026-05-31"))
+      == success("-66.809 mm a year, from 2026-04-01 to 2026-05-31 (5 dates)\n")
+    expect run_command("rate net --from 2026-04-02 --to 2026-05-07 --json") == success(
+      `{"first":"2026-04-13","last":"2026-05-07","dates":3,"mm_per_year":-77.372}` + "\n"
+    )
+    expect read_file("net") == saved
+  })
+}
+
+test "the rate leaves out suspects and what's set aside, and follows a correction" with scenarios {
+  with_network(() => {
+    write_sinking_network("23.600")
+    expect run_command("rate net --from 2026-04-13")
+      == success("-57.679 mm a year, from 2026-04-13 to 2026-04-25 (2 dates)\n")
+
+    write_file("aside", "2026-04-01\n")
+    write_results(["2026-04-25,2026-05-31,0.61,-6.1"], "fixed")
+    expect run_command("run net --budget 0 --set-aside aside --corrections fixed").exit_code == 0
+    expect run_command("rate net")
+      == success("-61.841 mm a year, from 2026-04-13 to 2026-05-31 (4 dates)\n")
+  })
+}
+
+test "a rate's tie goes to the even digit, and zero has no sign" with scenarios {
+  with_network(() => {
+    write_old_network("2024-02-23 2024-03-06", [
+      `2024-02-23 2024-03-06 {"finished":{"quality":0.800000,"movement":0.024}}`,
+    ])
+    expect run_command("rate net")
+      == success("0.730 mm a year, from 2024-02-23 to 2024-03-06 (2 dates)\n")
+
+    write_old_network("2023-06-01 2026-06-03", [
+      `2023-06-01 2026-06-03 {"finished":{"quality":0.500000,"movement":-0.001}}`,
+    ])
+    expect run_command("rate net")
+      == success("0.000 mm a year, from 2023-06-01 to 2026-06-03 (2 dates)\n")
+    expect run_command("rate net --json")
+      == success(`{"first":"2023-06-01","last":"2026-06-03","dates":2,"mm_per_year":0.000}` + "\n")
+  })
+}
+
+test "there's no rate for fewer than two dates" with scenarios {
+  with_network(() => {
+    form = each("", " --json")
+    too_few = "no rate: it takes two dates with a known movement, and the period has"
+    expect run_command("rate net{form}") == refusal(4, "{too_few} none")
+
+    write_sinking_network()
+    expect run_command("rate net --from 2026-06-01{form}") == refusal(4, "{too_few} none")
+    expect run_command("rate net --to 2026-04-12{form}") == refusal(4, "{too_few} only 2026-04-01")
+    expect run_command("rate net --from 2026-04-13 --to 2026-04-13{form}")
+      == refusal(4, "{too_few} only 2026-04-13")
+  })
+}
+
+test "there's no rate across a gap in the history, until a pair spans it" with scenarios {
+  with_network(() => {
+    write_results(["2026-04-01,2026-04-13,0.8,-12", "2026-04-25,2026-05-07,0.8,-24"])
+    expect run_command("run net --budget 9 --dates spring --results results").exit_code == 0
+    expect run_command("rate net{each("", " --json", " --to 2026-04-25", " --from 2026-04-13")}")
+      == refusal(
+        4,
+        "no rate: no chain of accepted pairs joins 2026-04-13 and 2026-04-25. "
+          + "Use --from and --to to keep within one movement history",
+      )
+    expect run_command("rate net --to 2026-04-24")
+      == success("-365.250 mm a year, from 2026-04-01 to 2026-04-13 (2 dates)\n")
+    expect run_command("rate net --from 2026-04-14")
+      == success("-730.500 mm a year, from 2026-04-25 to 2026-05-07 (2 dates)\n")
+
+    // The chain between these two dates leaves the period on both sides.
+    write_results(["2026-04-01,2026-05-07,0.8,-48"])
+    expect run_command("run net --budget 0 --results results").exit_code == 0
+    expect run_command("rate net --from 2026-04-13 --to 2026-04-25")
+      == success("-365.250 mm a year, from 2026-04-13 to 2026-04-25 (2 dates)\n")
+  })
+}
+
+test "a period that's malformed or backward is refused" with scenarios {
+  with_network(() => {
+    write_sinking_network()
+    expect run_command("rate net --from 2026-05-07 --to 2026-04-13")
+      == refusal(2, "--from is later than --to (see --help)")
+    option = each("--from", "--to")
+    date = each("2026-02-30", "2026-4-1", "May")
+    expect run_command("rate net {option} {date}")
+      == refusal(2, "{option} must be a date, such as 2026-01-02 (see --help)")
+    expect run_command("rate net {option} 2026-04-13 {option} 2026-04-25")
+      == refusal(2, "{option} was given twice (see --help)")
+  })
+}
+
+test "a rate that can't be printed is a failure, as for show" with scenarios {
+  with_network(() => {
+    write_sinking_network()
+    process = start_command("rate net")
+    process.close_output()
+    expect process.wait_for_exit(1m) == 3
+  })
+}
+
 table Concurrent | arguments: Str {
   order          | "run net --budget 2 --dates spring"
   record         | "run net --budget 1 --dates spring --results results"
   show           | "show net"
+  rate           | "rate net"
 }
 
 test "two commands at once act as if one ran after the other" with scenarios {

@@ -155,6 +155,11 @@ pub fn Report.of(network: Network, batch: Batch) -> Report {
   }
 }
 
+// The report's history alone. The rest of a report can take far longer to work out.
+pub fn history_of(network: Network) -> List<Segment> {
+  History.of(network.dates_in_use(), Review.of(network).accepted).segments
+}
+
 fn count(network: Network, review: Review) -> Counts {
   Counts {
     dates: network.dates_in_use().size,
