@@ -3,6 +3,7 @@ import time
 import ./network { MinQuality, Percent, Tolerance }
 import ./pair { Comparison, Item, Millimeters, Movement }
 import ./plan
+import ./rate { Period, Rate }
 import ./samples { Image, day, pair_of, reached }
 
 type Outcome =
@@ -382,6 +383,7 @@ fn Team.run(edit self, edit network: Network, budget: SmallBudget) {
   @judge_overruled(report)
   @judge_lessons(report)
   judge_text(report, @min_chance)
+  expect history_of(network) == report.history
   var left = @what_is_left()
   left.judge_pairs(report, budget, Outlook.learn(network))
   for order in report.next {
@@ -400,6 +402,7 @@ fn Team.judge_pairs(edit self, report: Report, budget: SmallBudget, outlook: Out
   @judge_suspects(report)
   @judge_history(report, accepted)
   @judge_movements(report, accepted)
+  judge_rates(report, accepted)
   @judge_orders(report, accepted, budget, outlook)
   @judge_held_back(report, accepted, outlook)
   expect report.counts == Counts {
@@ -409,6 +412,24 @@ fn Team.judge_pairs(edit self, report: Report, budget: SmallBudget, outlook: Out
     suspect: suspects.size,
     failed: @finished.size - @worked().size,
     pending: @waiting.size,
+  }
+}
+
+// A period has a rate just when it has two dates of accepted pairs, and chains join all such dates.
+fn judge_rates(report: Report, accepted: [Pair]) {
+  for (from, to) in [(day(0), day(6)), (day(0), day(3)), (day(2), day(4)), (day(3), day(6))] {
+    dates = samples.days(7).filter(date => {
+      from <= date <= to and accepted.any(pair => pair.first == date or pair.second == date)
+    })
+
+    period = Period { from, to }
+    if dates.size >= 2 and reached(accepted, dates[0]).has_all(Set.of(dates)) {
+      fitted = Rate.of(report.history, period)
+      expect (fitted.first, fitted.last, fitted.dates)
+        == (dates[0], dates[dates.size - 1], dates.size)
+    } else {
+      expect Rate.of(report.history, period) fails _
+    }
   }
 }
 

@@ -6,6 +6,7 @@ import math
 import os
 import random
 import subprocess
+from fractions import Fraction
 
 START = datetime.date(2020, 4, 1)
 SINKING_MM_A_DAY = 0.1
@@ -48,6 +49,23 @@ def worst_error(segment):
     )
 
 
+def check_rate(network, start="0001-01-01", end="9999-12-31"):
+    """Fits a line through the figures that `show` prints, in exact fractions."""
+    [segment] = json.loads(pairnet("show", network, "--json"), parse_float=Fraction)["history"]
+    points = [point for point in segment["points"] if start <= point["date"] <= end]
+    days = [datetime.date.fromisoformat(point["date"]).toordinal() for point in points]
+    middle = Fraction(sum(days), len(days))
+    years = [(day - middle) / Fraction("365.25") for day in days]
+    rise = sum(year * point["movement_mm"] for year, point in zip(years, points))
+    printed = pairnet("rate", network, "--from", start, "--to", end, "--json")
+    assert json.loads(printed, parse_float=Fraction) == {
+        "first": points[0]["date"],
+        "last": points[-1]["date"],
+        "dates": len(points),
+        "mm_per_year": round(rise / sum(year * year for year in years), 3),
+    }
+
+
 def is_snowy(date):
     return date.month in (12, 1, 2)
 
@@ -84,6 +102,9 @@ def five_years_of_images():
     assert worst_error(segment) < CYCLE_MM / 2
     late_winter_orders = [pair for pair in ordered if is_snowy(pair[1]) and pair[1].year >= 2023]
     assert len(late_winter_orders) < 10, "it should have learned that winter doesn't work"
+    check_rate("site")
+    for year in range(2020, 2025):
+        check_rate("site", f"{year}-01-01", f"{year}-12-31")
 
 
 def ten_years_of_daily_images():
@@ -94,6 +115,7 @@ def ten_years_of_daily_images():
     results = [(a, b, 0.8, -SINKING_MM_A_DAY * (b - a).days) for a, b in pairs]
     [segment] = run("archive", 100, [], results)["history"]
     assert len(segment["points"]) == len(dates) and worst_error(segment) < 0.001
+    check_rate("archive")
 
 
 def five_years_with_winter_set_aside():
@@ -143,6 +165,14 @@ def archive_with_one_reference_date():
     assert sorted(checked) == dates[1:]
 
 
+def archive_that_sinks_as_fast_as_can_be_accepted():
+    """The sums behind its rate are far too large for 64 bits."""
+    dates = [START + datetime.timedelta(day) for day in range(3650)]
+    pairnet("init", "steep")
+    run("steep", 0, dates, [(a, b, 0.8, -9998.999) for a, b in zip(dates, dates[1:])])
+    check_rate("steep")
+
+
 def archive_with_every_pair_held_back():
     dates = [START + datetime.timedelta(day) for day in range(3650)]
     pairnet("init", "held")
@@ -156,4 +186,5 @@ ten_years_of_daily_images()
 five_years_with_winter_set_aside()
 archive_that_is_overruled_whole()
 archive_with_one_reference_date()
+archive_that_sinks_as_fast_as_can_be_accepted()
 archive_with_every_pair_held_back()
