@@ -4,6 +4,8 @@ import io
 import json
 import system
 import time { Date }
+import ./closure { Review }
+import ./groups { is_chained }
 import ./input
 import ./network { MinQuality, Network, Percent, Progress, Refusal, Tolerance }
 import ./pair { Comparison, Item, Pair }
@@ -352,6 +354,28 @@ fn show(file: cli.File, options: ShowOptions) {
 }
 
 fn show_rate(file: cli.File, options: RateOptions) {
+  claim never uses files except [files.read]
+  claim plan.order_batch never called
+  claim never uses Stdout except [write_output]
+  claim if succeeds { write_output returned _ }
+  claim before storage.load(path) { path == file.path() }
+
+  // What it prints is the rate of the history that `show` prints, over the period that was given.
+  claim before write_output(output) {
+    last storage.decode returned loaded
+      and last Rate.of(history, period) returned fitted
+      and (if Report.of(loaded, Batch {}) returns shown { history == shown.history })
+      and period == Period { from: options.from, to: options.to }
+      and output == if options.json { fitted.to_json() } else { fitted.to_text() }
+  }
+
+  // No rate is printed between dates that lack a chain of accepted pairs.
+  claim before write_output(_) {
+    last storage.decode returned loaded
+      and last Rate.of returned fitted
+      and is_chained(Review.of(loaded).accepted.keys(), fitted.first, fitted.last)
+  }
+
   history = report.history_of(load(file))
   period = Period { from: options.from, to: options.to }
   fitted = Rate.of(history, period) catch reason { fail no_rate(reason) }
@@ -387,6 +411,8 @@ fn print(report: Report, min_chance: Percent, as_json: Bool) {
 }
 
 fn write_output(output: Str) {
+  claim if succeeds { io.printed() == output.bytes }
+
   io.write_stdout(output) catch e { fail Failure.output_lost("the report is incomplete: {e}") }
 }
 

@@ -157,6 +157,8 @@ pub fn Report.of(network: Network, batch: Batch) -> Report {
 
 // The report's history alone. The rest of a report can take far longer to work out.
 pub fn history_of(network: Network) -> List<Segment> {
+  claim if Report.of(network, Batch {}) returns shown { result == shown.history }
+
   History.of(network.dates_in_use(), Review.of(network).accepted).segments
 }
 
