@@ -137,6 +137,32 @@ put its results back.
 A network file from before these options opens with nothing set aside or replaced. After its next
 run, the older program refuses it.
 
+## The rate of movement
+
+`pairnet rate` fits a straight line through the movement history, just as `show` prints it, by least
+squares with every date counting equally. It prints the line's slope in mm for a year of 365.25
+days, rounded to 0.001, with a tie going to the even digit. It changes no file, and orders nothing.
+After the corrections above:
+
+```console
+$ pairnet rate site.json
+-61.943 mm a year, from 2026-04-01 to 2026-05-19 (5 dates)
+$ pairnet rate site.json --from 2026-04-10 --to 2026-05-10 --json
+{"first":"2026-04-13","last":"2026-05-07","dates":3,"mm_per_year":-58.303}
+```
+
+`--from` and `--to` leave out the dates before and after them. Either may be given alone, both are
+inclusive, and neither has to be an image date. A malformed date, or a `--from` that's later than
+`--to`, is refused with exit 2.
+
+It exits with 4, and says `no rate` and why on standard error, in two cases:
+- The period has fewer than two of the history's dates.
+- It has dates that no chain of accepted pairs joins, which `show` lists under separate "Movement
+  since" headings. Each of those starts from its own zero, so the movement between them is unknown.
+  Choose a period within one of them, or process a pair that reconnects them.
+
+Its other exit codes are as for `show`.
+
 ## How it decides
 
 - **Suspects.** In a triangle that doesn't add up, the suspect is the pair that fails the largest
@@ -178,6 +204,14 @@ run, the older program refuses it.
   dates that are still separated, counting the pairs that were just ordered as pending.
 - In those two rules, a pair that's out of use joins no dates, and doesn't count as untried.
 
+**The rate**
+- It's fitted to the same history that `show` prints, and to just that history's dates in the
+  period. It's their exact least-squares slope for a year of 365.25 days, rounded to 0.001 mm with a
+  tie going to the even digit, and it comes with their first, their last and their number.
+- There's a rate just when the period has two or more of the history's dates, all in one connected
+  group. A chain of accepted pairs joins the first and last dates of any rate that's printed.
+- `rate` changes no file, and orders nothing. What its `--json` prints is JSON for the whole rate.
+
 **Saving and printing**
 - A run prints its report only after its save has succeeded. The report is of the network that it
   saved: its next pairs are just the ones that became pending, and it lists the other pending pairs
@@ -200,6 +234,7 @@ running out of memory.
 - Parsing the input, the error messages and the exit codes.
 - The text form of the report, and the counts in both forms, including how many pairs are held back
   and the best of their chances.
+- The text form of the rate, that zero has no sign, and which reason is given when there's no rate.
 - The order in which the report lists what's set aside or replaced, and how often it lists each.
 - The movement figures, and the choice of which pair to blame or to order, including whether a check
   is ordered at all.
@@ -222,3 +257,6 @@ pairs between them are weighed as in a first run.
 With a `--min-chance` above 0, both `run` and `show` also weigh every untried pair between separated
 dates, to count those that are held back. If no dates are joined yet, that adds 1.5 s for 3,650 dates
 and 11 s for 10,000. If they all are, it adds 0.1 s and 0.8 s.
+
+`rate` weighs no untried pairs. It takes 0.1 s for 3,650 dates with 36,000 results, and 0.4 s for
+10,000 dates with 100,000.
