@@ -360,6 +360,10 @@ fn show_rate(file: cli.File, options: RateOptions) {
   claim if succeeds { write_output returned _ }
   claim before storage.load(path) { path == file.path() }
 
+  // A rate that can be given is never withheld.
+  claim after storage.load returned _ { Rate.of called }
+  claim after Rate.of returned _ { write_output called }
+
   // What it prints is the rate of the history that `show` prints, over the period that was given.
   claim before write_output(output) {
     last storage.decode returned loaded
