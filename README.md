@@ -180,10 +180,14 @@ Its other exit codes are as for `show`.
 
 ## What's proved
 
+The proofs say which dates and pairs are used, ordered and saved. **The movement figures themselves
+are only tested,** and the rate is worked out from them. Where a rule says what's listed or printed,
+that's proved of the JSON, and only tested of the text.
+
 **The history**
 - Two dates are in the same movement history just when a chain of accepted pairs joins them. Every
-  accepted pair's dates are there, each once and in order. The dates that are listed as having no
-  accepted pair are just those that have none, and aren't set aside.
+  accepted pair's dates are there, each once and in order.
+- A date is listed as having no accepted pair just when it has none, and isn't set aside.
 - A pair is accepted just when it finished with enough quality and a movement of less than 9,999 mm
   either way, is in use, and isn't suspect. It keeps the movement and the quality of its current
   result.
@@ -197,20 +201,22 @@ Its other exit codes are as for `show`.
 **The orders**
 - A batch has no finished or pending pair, has none twice, and never exceeds `--budget`. It has no
   pair that's out of use, or whose estimated chance is below `--min-chance`.
-- A batch has checks, or spare budget, only if no untried pair would join dates that are still
-  separated. Pending pairs count as joining their dates, and pairs below `--min-chance` are left out.
-  Each pair that's marked `reconnect` does join separated dates.
+- Reconnecting comes first. A batch has checks, or spare budget, only if no untried pair that
+  `--min-chance` allows would join dates that are still separated.
+- Each pair that's marked `reconnect` joins dates that were separated until it was ordered.
 - The report says that pairs are held back just when an untried pair below `--min-chance` would join
-  dates that are still separated, counting the pairs that were just ordered as pending.
-- In those two rules, a pair that's out of use joins no dates, and doesn't count as untried.
+  dates that are still separated.
+
+Here, dates are *separated* if no chain of accepted or pending pairs joins them, counting the pairs
+that were just ordered. A pair that's out of use joins no dates, and doesn't count as untried.
 
 **The rate**
-- It's fitted to the same history that `show` prints, and to just that history's dates in the
-  period. It's their exact least-squares slope for a year of 365.25 days, rounded to 0.001 mm with a
-  tie going to the even digit, and it comes with their first, their last and their number.
-- There's a rate just when the period has two or more of the history's dates, all in one connected
-  group. A chain of accepted pairs joins the first and last dates of any rate that's printed.
-- `rate` changes no file, and orders nothing. What its `--json` prints is JSON for the whole rate.
+- It's fitted to the movements that `show` prints, for just the dates in the period. It gives the
+  first and last of those dates, and how many there are.
+- It's their exact least-squares slope for a year of 365.25 days, rounded to 0.001 mm with a tie
+  going to the even digit.
+- There's a rate just when the period has two or more dates with a known movement, and chains of
+  accepted pairs join them all.
 
 **Saving and printing**
 - A run prints its report only after its save has succeeded. The report is of the network that it
@@ -223,21 +229,23 @@ Its other exit codes are as for `show`.
   order. No other finished pair's result has changed.
 - What the run was told to set aside is set aside, and what it was told to restore isn't. Nothing
   else is set aside or restored.
-- When a saved network is read, it's the same network. `show` changes no file.
-- What `--json` prints is JSON for the whole report.
+- When a saved network is read, it's the same network.
+- `show` and `rate` change no file, and order nothing.
+- The JSON holds the whole report, or the whole rate.
 
 **Where the proofs stop.** They start from the options, dates and results as they were parsed, and
 end at the bytes that are handed to Stet's library to save or print. They don't rule out a panic, or
 running out of memory.
 
 **Only tested:**
-- Parsing the input, the error messages and the exit codes.
-- The text form of the report, and the counts in both forms, including how many pairs are held back
-  and the best of their chances.
-- The text form of the rate, that zero has no sign, and which reason is given when there's no rate.
+- Reading and parsing the input, the error messages and the exit codes.
+- That a run takes good input, and that bad input changes nothing.
+- That `show` and `rate` act on the file and the options that you typed, such as `--from` and `--to`,
+  and that `--json` is what chooses JSON.
+- The counts in the report, how far a suspect is off, and the best chance of those held back.
+- That a rate of zero has no sign, and which reason is given when there's no rate.
 - The order in which the report lists what's set aside or replaced, and how often it lists each.
-- The movement figures, and the choice of which pair to blame or to order, including whether a check
-  is ordered at all.
+- The choice of which pair to blame or to order, including whether a check is ordered at all.
 - The chances, and comparing one with a `--min-chance` above 0. The proofs take that answer as given.
 - That a result which is out of use still counts for learning.
 - That a file which was saved is never refused, and that a run is saved whole despite a crash or
