@@ -80,3 +80,64 @@ The likeliest to matter come first.
    (179,700 results) took 55 s and 5 GB.
 
 Harmless: `--json --json` is taken, though NOTES.md says that an option given twice is refused.
+
+## 2027-01-09, a second look, at 84ac96c
+
+No new bug. The code hasn't changed, so bug 1 above is still open. This review looked at what the
+first didn't: which pairs are ordered, what's learned, and the text. Question 9 matters most.
+
+**Tried,** on the built program:
+- 8,000 drawn runs against a separate model of the learning and the orders. The chances, the pairs
+  held back and the tables by season and gap agreed. Each reconnection was the likeliest one left,
+  and no check was needless. The text's orders, movements and held-back figures matched the JSON.
+- Made-up sites that process just what's ordered, for two to ten years: with noise, with 5% of pairs
+  wrong, with fast sinking, with two satellite tracks, and where only summers or some gaps work.
+- Large archives of other shapes, none of which took over 4 s: ten reference dates, newest first,
+  no triangles, nearly all suspect, and half a million failures.
+- 400 lopsided archives, such as all failed or all good, with no panic or stall in the learning.
+- The same dates and results in another order, and README.md's examples.
+- Network files from two older builds, which open. Those builds refuse a newer file, and leave it whole.
+- Pipes as input, closed output and odd file names. A run keeps the network file's mode and group.
+
+### For the owner to decide
+
+These follow NOTES.md or README.md, but could hurt a user. The numbers go on from the list above.
+
+9. **Should long pairs be ordered where short ones have never failed?** On a site with an image
+   every 12 days, where everything works, a quarter of the orders span 48 or 60 days. That does harm
+   if long pairs lose a cycle. Say that the ground sinks 109.575 mm a year, and a comparison is off
+   by whole cycles of 28 mm once the movement passes 14 mm, so that pairs of up to 36 days are right:
+
+   ```python
+   import datetime, json, subprocess
+   pairnet = lambda words: subprocess.check_output(["pairnet", *words.split()], text=True)
+   pairnet("init site.json")
+   rows = []
+   for image in range(105):  # 90 images, and then 15 runs to finish the checks
+       date = datetime.date(2015, 1, 1) + datetime.timedelta(12 * min(image, 89))
+       with open("dates.txt", "w") as file: print(date, file=file)
+       with open("results.csv", "w") as file:
+           print("first,second,quality,movement_mm", *rows, sep="\n", file=file)
+       report = pairnet("run site.json --budget 3 --dates dates.txt --results results.csv --json")
+       for order in json.loads(report)["next"]:
+           a, b = (datetime.date.fromisoformat(order["pair"][end]) for end in ("first", "second"))
+           rows.append(f"{a},{b},0.8,{(14 - 0.3 * (b - a).days) % 28 - 14:.3f}")
+   print(pairnet("rate site.json"))
+   ```
+
+   `rate` gives **-5.663** mm a year, and **no pair is listed as unchecked**. Of 52 wrong pairs, 45
+   are accepted, since their errors cancel in triangles. Of the 25 suspects, 18 are right. A budget
+   of 8 gives -2.897, and `--min-chance 10` changes nothing. Given all 90 dates at once and a
+   budget of 999, it orders only pairs of 12 and 24 days, and gives the true -109.575. No option
+   limits the gap.
+10. **Should a run use spare budget on a check that its own orders make possible?** Take four dates,
+    12 days apart from 2026-04-01, with 04-01 to 04-13 accepted and 04-01 to 04-25 failed. A budget
+    of 99 orders three pairs, and none checks the accepted one. A second run, with nothing new, orders
+    04-01 to 05-07, which does. Of the 5,182 drawn runs that had budget to spare, 148 left a check
+    that could have been made, and in 11 it was a suspect's.
+11. **Should a ditto mark in a column of notes be noticed?** If two rows running end in a bare `,"`,
+    CSV makes the second part of the first one's note. The run exits with 0, and that result isn't
+    recorded. A spreadsheet would have quoted the mark, so it takes a file that's edited by hand.
+
+Harmless: the same dates and results in another order can change a movement by 0.001 mm (15 of 400
+drawn archives). The orders and the suspects didn't change.
