@@ -263,6 +263,87 @@ test "each run orders new pairs, up to its budget" with scenarios {
   })
 }
 
+test "where every pair has worked, a new date gets the shortest pairs" with scenarios {
+  with_network(() => {
+    write_old_network(spring, [
+      `2026-04-01 2026-04-13 {"finished":{"quality":0.800000,"movement":-3.600}}`,
+      `2026-04-01 2026-04-25 {"finished":{"quality":0.800000,"movement":-7.200}}`,
+      `2026-04-13 2026-04-25 {"finished":{"quality":0.800000,"movement":-3.600}}`,
+      `2026-04-13 2026-05-07 {"finished":{"quality":0.800000,"movement":-7.200}}`,
+      `2026-04-25 2026-05-07 {"finished":{"quality":0.800000,"movement":-3.600}}`,
+    ])
+    write_file("new", "2026-05-19\n")
+    expect run_command("run net --budget 3 --dates new") == success("""
+      5 dates. Pairs: 5 accepted (0 unchecked), 0 suspect, 0 failed, 2 pending.
+
+      Next pairs to process:
+        2026-05-07 2026-05-19  12 days  reconnect  93% likely to work
+        2026-04-25 2026-05-19  24 days  check      93% likely to work
+
+      Movement since 2026-04-01, in mm:
+        2026-04-01    0.000
+        2026-04-13   -3.600
+        2026-04-25   -7.200
+        2026-05-07  -10.800
+
+      Dates with no accepted pair, so their movement is unknown:
+        2026-05-19
+
+      Pairs that worked, by season:
+        Mar-May  5 of 5
+
+      Pairs that worked, by gap:
+        8-14 days   3 of 3
+        15-30 days  2 of 2
+
+      """)
+  })
+}
+
+test "a short pair that will probably fail gives way to the shortest that's likely to work"
+    with scenarios {
+  with_network(() => {
+    write_old_network(spring, [
+      `2026-04-01 2026-04-13 {"finished":{"quality":0.100000}}`,
+      `2026-04-01 2026-05-07 {"finished":{"quality":0.800000,"movement":-10.800}}`,
+      `2026-04-13 2026-04-25 {"finished":{"quality":0.800000,"movement":-3.600}}`,
+      `2026-04-25 2026-05-07 {"finished":{"quality":0.100000}}`,
+    ])
+    write_file("new", "2026-05-19\n")
+    expect run_command("run net --budget 3 --dates new") == success("""
+      5 dates. Pairs: 2 accepted (2 unchecked), 0 suspect, 2 failed, 3 pending.
+
+      Next pairs to process:
+        2026-04-25 2026-05-19  24 days  reconnect  66% likely to work
+        2026-04-01 2026-04-25  24 days  reconnect  65% likely to work
+        2026-04-13 2026-05-19  36 days  check      74% likely to work
+
+      Unchecked pairs:
+        2026-04-01 2026-05-07
+        2026-04-13 2026-04-25
+
+      Movement since 2026-04-01, in mm:
+        2026-04-01    0.000
+        2026-05-07  -10.800
+
+      Movement since 2026-04-13, in mm:
+        2026-04-13   0.000
+        2026-04-25  -3.600
+
+      Dates with no accepted pair, so their movement is unknown:
+        2026-05-19
+
+      Pairs that worked, by season:
+        Mar-May  2 of 4
+
+      Pairs that worked, by gap:
+        8-14 days   1 of 3
+        31-60 days  1 of 1
+
+      """)
+  })
+}
+
 test "orders whose report was lost are shown as pending" with scenarios {
   with_network(() => {
     process = start_command("run net --budget 1 --dates spring")

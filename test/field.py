@@ -107,6 +107,18 @@ def five_years_of_images():
         check_rate("site", f"{year}-01-01", f"{year}-12-31")
 
 
+def site_whose_long_pairs_lose_a_cycle():
+    """It sinks 0.3 mm a day. Every comparison works, but those over 36 days are wrong."""
+    dates = [datetime.date(2015, 1, 1) + datetime.timedelta(12 * image) for image in range(90)]
+    pairnet("init", "fast")
+    results = []
+    for arrivals in [[date] for date in dates] + [[]] * 15:
+        pairs = pairs_in(run("fast", 3, arrivals, results)["next"])
+        results = [(a, b, 0.8, (14 - 0.3 * (b - a).days) % CYCLE_MM - 14) for a, b in pairs]
+
+    assert json.loads(pairnet("rate", "fast", "--json"))["mm_per_year"] == -109.575
+
+
 def ten_years_of_daily_images():
     dates = [START + datetime.timedelta(day) for day in range(3650)]
     pairnet("init", "archive")
@@ -182,6 +194,7 @@ def archive_with_every_pair_held_back():
 
 
 five_years_of_images()
+site_whose_long_pairs_lose_a_cycle()
 ten_years_of_daily_images()
 five_years_with_winter_set_aside()
 archive_that_is_overruled_whole()
