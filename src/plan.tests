@@ -130,6 +130,30 @@ test "a new date is connected and checked without a gap that keeps failing, howe
   expect [connection, check].all(pair => pair != pair_of(60 - bad_step, 60))
 }
 
+type Revisit = Int where 1 <= it <= 24
+type Arrivals = Int where 0 <= it <= 3
+type SmallBudget = Int where 0 <= it <= 8
+
+// A longer pair is likelier to have lost a cycle, which its quality doesn't show.
+test "where every pair works, no order is longer than it takes to make a triangle" (
+  revisit_days: Revisit,
+  runs: [(Arrivals, SmallBudget); 20],
+) {
+  var network = Network.new()
+  for (arrivals, budget) in runs {
+    for _ in 0..arrivals {
+      network.add_date(after(2026, 1, revisit_days * network.dates.size))
+    }
+
+    batch = order_batch(edit network, budget)
+    expect batch.reconnecting.all(pair => pair.gap_days() == revisit_days)
+    expect batch.checks.all(pair => pair.gap_days() == 2 * revisit_days)
+    for pair in network.pending() {
+      network.record(pair, Comparison { quality: 0.8, movement: 0 })
+    }
+  }
+}
+
 test "a check leans on an accepted pair rather than on one that may yet fail" {
   // Pair 2-3 is unchecked. It has a triangle on each side, and one of those is still pending.
   (done, awaited, expected) = each((0, 3, pair_of(1, 3)), (3, 0, pair_of(2, 4)))

@@ -253,9 +253,12 @@ fn Team.judge_orders(edit self, report: Report, accepted: [Pair], budget: Int, o
     expect @is_untried(order.pair) and @all_pairs().has(order.pair) and @allows(order.pair, outlook)
     joining = @joining_pairs(accepted).filter(pair => @allows(pair, outlook))
     expect if order.reason is :reconnect { joining.has(order.pair) } else { joining.is_empty() }
-    expect joining.all(other => outlook.chance(other) <= outlook.chance(order.pair))
+    expect not joining.any(other => reconnects_sooner(other, order.pair, outlook))
     expect (F64(order.chance_percent) - 100 * outlook.chance(order.pair)).abs() <= 0.5
-    if order.reason is :check { expect @can_test_a_pair(order.pair, accepted) }
+    if order.reason is :check {
+      expect @is_first_check_of_a_pair(order.pair, accepted, outlook)
+    }
+
     @waiting.push(order.pair)
   }
 
@@ -296,11 +299,31 @@ fn Team.other_sides(self, pair: Pair) -> List<(Pair, Pair)> {
   found
 }
 
-// A triangle with two suspects in it wouldn't tell them apart.
-fn Team.can_test_a_pair(self, check: Pair, accepted: [Pair]) -> Bool {
+// Whether `check` can test some pair, and no other that could test that pair comes before it. A
+// triangle with two suspects in it wouldn't tell them apart.
+fn Team.is_first_check_of_a_pair(self, check: Pair, accepted: [Pair], outlook: Outlook) -> Bool {
+  supports = accepted + @waiting
   @other_sides(check).any(((tested, support)) => {
-    (@worked().has(tested) or @waiting.has(tested)) and (accepted + @waiting).has(support)
+    (@worked().has(tested) or @waiting.has(tested))
+      and supports.has(support)
+      and not @other_sides(tested).any(((other_support, rival)) => {
+        supports.has(other_support)
+          and @is_untried(rival)
+          and @allows(rival, outlook)
+          and comes_before(rival, check, outlook)
+      })
   })
+}
+
+// Pairs that are at least 50% likely to work come first, shortest gap first. The rest follow.
+fn comes_before(a: Pair, b: Pair, outlook: Outlook) -> Bool {
+  outlook.chance(a) >= 0.5 and (outlook.chance(b) < 0.5 or a.gap_days() < b.gap_days())
+}
+
+// Among equal gaps, and among the rest, it's the likelier one.
+fn reconnects_sooner(a: Pair, b: Pair, outlook: Outlook) -> Bool {
+  comes_before(a, b, outlook)
+    or (not comes_before(b, a, outlook) and outlook.chance(a) > outlook.chance(b))
 }
 
 fn Team.joining_pairs(self, accepted: [Pair]) -> List<Pair> {
