@@ -60,7 +60,8 @@
 - For ordering, a pending pair counts as joining its dates, however unlikely it is to work. No
   movement is reported across that gap until a pair is accepted.
 - Connecting a new date counts as reconnecting.
-- The likeliest pair comes first, even if it's longer, so one of 60 days can come before one of 12.
+- Among likely pairs with equal gaps, and among those below 50% whatever their gaps, the likeliest
+  reconnects first. For a check, it's the one that can be expected to check the most pairs.
 - Movement is rounded to 0.001 mm, and quality to six places. A movement of more than a kilometer is
   refused, as a "no data" marker or a mistake in the units.
 - A movement that rounds to 9,999 mm or more, up to a kilometer, counts as a failure, for learning

@@ -174,9 +174,13 @@ Its other exit codes are as for `show`.
   starts from zero at its own first date.
 - **Learning.** A pair's chance comes from how earlier pairs did that share its seasons, months, gap
   or images. With nothing to go by, shorter gaps come first.
-- **Orders.** First come the likeliest pairs that join separated dates. Then come pairs that
-  complete a triangle around a suspect, an unchecked pair or a promising pending one. Any budget
-  that's left isn't spent.
+- **Orders.** First come pairs that join separated dates. Then come pairs that complete a triangle
+  around a suspect, an unchecked pair or a promising pending one. Any budget that's left isn't spent.
+- **Short pairs first.** A long pair can work and yet be off by a whole cycle. So for reconnecting,
+  and among the pairs that could check one given pair, those that are at least 50% likely to work,
+  before rounding, come first, shortest gap first. The rest follow. **Where short pairs fail, long
+  ones are still ordered, and their errors can cancel** in a triangle, so that none of them is
+  suspect or unchecked.
 
 ## What's proved
 
@@ -258,7 +262,7 @@ to have known dates, and a replaced result has to be a finished pair's.
 ## Size
 
 A first run on 600 dates takes 0.1 s. It weighs every possible pair, so 3,650 dates take about 2 s
-and 0.5 GB, and 10,000 take 17 s and 4 GB. With 3,650 dates and 36,000 results, a run takes about 1 s.
+and 0.6 GB, and 10,000 take 17 s and 5 GB. With 3,650 dates and 36,000 results, a run takes about 1 s.
 Correcting all of those results adds little. Setting things aside can separate dates, and then the
 pairs between them are weighed as in a first run.
 

@@ -2,7 +2,7 @@
 import time { Date }
 import ./closure { Review }
 import ./network { Network }
-import ./outlook { Outlook }
+import ./outlook { Outlook, rank_of }
 import ./pair { Pair, in_date_order }
 
 // A suspect gets a second triangle, which either clears it or confirms it.
@@ -38,7 +38,7 @@ pub fn order(edit network: Network, review: Review, outlook: Outlook, budget: In
       option => network.can_order(option.added)
         and outlook.is_worth_trying(option.added, network.thresholds.min_chance)
     )
-    best = options.max_by(option => worth(option, unchecked, supports, outlook)) else continue
+    best = options.min_by(option => sort_key(option, unchecked, supports, outlook)) else continue
     network.order(best.added)
     supports.add_pending(best.added)
     batch.push(best.added)
@@ -61,8 +61,13 @@ fn needs_check(pair: Pair, review: Review, supports: Supports) -> Bool {
   lacks_triangle and not supports.awaits_triangle(pair)
 }
 
-// How many pairs a new triangle can be expected to check.
-fn worth(option: Completion, unchecked: Set<Pair>, supports: Supports, outlook: Outlook) -> F64 {
+// Options go by rank, and then by how many pairs the new triangle can be expected to check.
+fn sort_key(
+  option: Completion,
+  unchecked: Set<Pair>,
+  supports: Supports,
+  outlook: Outlook,
+) -> (Int, F64) {
   support_chance = if supports.pending.has(option.support) {
     outlook.chance(option.support)
   } else {
@@ -70,7 +75,8 @@ fn worth(option: Completion, unchecked: Set<Pair>, supports: Supports, outlook: 
   }
 
   checked = if unchecked.has(option.support) { 2.0 } else { 1.0 }
-  checked * support_chance * outlook.chance(option.added)
+  chance = outlook.chance(option.added)
+  (rank_of(option.added, chance), -(checked * support_chance * chance))
 }
 
 // The pairs that a check can lean on, which are accepted or pending. A triangle with a second

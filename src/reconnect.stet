@@ -2,7 +2,7 @@
 import time { Date }
 import ./groups { Groups, is_chained }
 import ./network { Network }
-import ./outlook { Outlook }
+import ./outlook { Outlook, rank_of }
 import ./pair { Pair }
 
 // Whether each pair of `batch` joins dates that `links` and the pairs before it leave separated.
@@ -24,8 +24,8 @@ pub spec fn none_would_reconnect(network: Network, outlook: Outlook, links: [Pai
   }
 }
 
-// Takes the likeliest pairs first, and skips those that have become needless (Kruskal's algorithm).
-// `links` are the pairs that are counted on to connect their dates.
+// Takes the pairs by rank and then by chance, and skips those that have become needless (Kruskal's
+// algorithm). `links` are the pairs that are counted on to connect their dates.
 pub fn order(edit network: Network, links: [Pair], outlook: Outlook, budget: Int) -> List<Pair> {
   require budget >= 0
   claim result.size <= budget
@@ -39,7 +39,10 @@ pub fn order(edit network: Network, links: [Pair], outlook: Outlook, budget: Int
   min_chance = network.thresholds.min_chance
   var ranked = pairs_between_groups(network, groups)
   ranked.retain(pair => outlook.is_worth_trying(pair, min_chance))
-  ranked.sort_by(pair => -outlook.chance(pair))
+  ranked.sort_by(pair => {
+    chance = outlook.chance(pair)
+    (rank_of(pair, chance), -chance)
+  })
 
   // No pair that would reconnect is missing from the ranking.
   prove every pair: Pair {
