@@ -1036,6 +1036,45 @@ fn write_sinking_network(last_movement: Str = "-6.900") {
   ])
 }
 
+fn warned(stdout: Str, counts: Str) -> CommandResult {
+  stderr =
+    "warning: this history has unchecked pairs ({counts} accepted), so the rate may be wrong\n"
+  CommandResult { stdout, stderr }
+}
+
+test "a rate that rests on unchecked pairs comes with a warning" with scenarios {
+  with_network(() => {
+    write_old_network(spring, [
+      `2026-04-01 2026-04-13 {"finished":{"quality":0.800000,"movement":-2.000}}`,
+      `2026-04-01 2026-04-25 {"finished":{"quality":0.000000}}`,
+      `2026-04-01 2026-05-07 {"finished":{"quality":0.800000,"movement":-6.000}}`,
+      `2026-04-13 2026-04-25 {"finished":{"quality":0.800000,"movement":26.000}}`,
+      `2026-04-13 2026-05-07 {"finished":{"quality":0.000000}}`,
+      `2026-04-25 2026-05-07 {"finished":{"quality":0.800000,"movement":-2.000}}`,
+    ])
+    expect run_command("rate net")
+      == warned("66.962 mm a year, from 2026-04-01 to 2026-05-07 (4 dates)\n", "4 of 4")
+  })
+}
+
+test "the warning counts the whole history that's fitted, and no other" with scenarios {
+  with_network(() => {
+    write_old_network("{spring}2026-05-19 2026-05-31", [
+      `2026-04-01 2026-04-13 {"finished":{"quality":0.800000,"movement":-3.600}}`,
+      `2026-04-25 2026-05-07 {"finished":{"quality":0.800000,"movement":-3.600}}`,
+      `2026-05-07 2026-05-19 {"finished":{"quality":0.800000,"movement":-3.600}}`,
+      `2026-05-07 2026-05-31 {"finished":{"quality":0.800000,"movement":-7.200}}`,
+      `2026-05-19 2026-05-31 {"finished":{"quality":0.800000,"movement":-3.600}}`,
+    ])
+    rate = `{"first":"2026-05-07","last":"2026-05-31","dates":3,"mm_per_year":-109.575}` + "\n"
+    expect run_command("rate net --from 2026-05-07 --json") == warned(rate, "1 of 4")
+
+    write_file("aside", "2026-04-25\n")
+    expect run_command("run net --budget 0 --set-aside aside").stdout.contains("(1 unchecked)")
+    expect run_command("rate net --from 2026-05-07 --json") == success(rate)
+  })
+}
+
 test "the rate is of the whole history or of a period, and changes no file" with scenarios {
   with_network(() => {
     write_sinking_network()
