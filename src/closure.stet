@@ -1,5 +1,7 @@
 // Finds suspect pairs, by checking that the movements around each triangle add up to about zero.
 import json { Json }
+import time { Date }
+import ./groups { is_chained }
 import ./network { Measurement, Network, Tolerance }
 import ./pair { Millimeters, Pair }
 
@@ -32,6 +34,11 @@ spec fn Triangle.has_side(self, pair: Pair) -> Bool {
 pub spec fn is_unchecked(pair: Pair, accepted: Map<Pair, Measurement>) -> Bool {
   accepted.has(pair)
     and not any triangle: Triangle { triangle.has_side(pair) and triangle.is_in(accepted) }
+}
+
+// Whether the movement history that has this date has an unchecked pair.
+pub spec fn Review.has_unchecked_chained_to(self, date: Date) -> Bool {
+  any pair in @unchecked { is_chained(@accepted.keys(), date, pair.first) }
 }
 
 // Whether all three sides were measured, and they don't add up.

@@ -380,6 +380,17 @@ fn show_rate(file: cli.File, options: RateOptions) {
       and is_chained(Review.of(loaded).accepted.keys(), fitted.first, fitted.last)
   }
 
+  // A warning has been written before the rate just when its history has an unchecked pair.
+  claim before write_output(_) {
+    last storage.decode returned loaded
+      and last Rate.of returned fitted
+      and if Review.of(loaded).has_unchecked_chained_to(fitted.first) {
+        Stderr.write returned :done
+      } else {
+        Stderr.write never called
+      }
+  }
+
   history = report.history_of(load(file))
   period = Period { from: options.from, to: options.to }
   fitted = Rate.of(history, period) catch reason { fail no_rate(reason) }
