@@ -1,9 +1,9 @@
 # Notes
 
 ## Open questions about the spec
-- What should `rate` give for a period whose dates are in separate movement histories? The ticket
-  doesn't say. Each history starts from its own zero, so one line through them would break rule 1.
-  For now there's no rate (exit 4), and the team can choose a period within one history.
+- What should `rate` do if its warning can't be written, as when standard error is a full disk? The
+  ticket keeps the output and the exit code as before, but that would break rule 15. For now it
+  prints no rate, and exits with 3.
 
 ## Rules that must always hold
 1. No movement is reported between dates that lack a chain of accepted pairs, and so no rate is
@@ -27,6 +27,7 @@
     pair. A pair is out of use if it's set aside, or either of its dates is.
 13. `rate` changes no file, and orders nothing.
 14. The rate comes from the same figures that `show` prints for that network.
+15. A rate from a history that has an unchecked pair never comes without the warning.
 
 ## Other rules that a user would notice
 - `init` never replaces a file, and `run` never starts one, so a mistyped name can't reorder work.
@@ -35,7 +36,8 @@
   file, and gains both at its next run.
 - The network file has no checksum, so an edit that leaves a valid network isn't noticed. A pair
   that's deleted can be ordered again, and one whose movement is deleted counts as failed.
-- An option that's given twice is refused, so a run takes one file of each kind.
+- An option that's given twice is refused, so a run takes one file of each kind. Only `--json` may
+  be given twice.
 - A date may be given again, and so may any result that a pair ever had. Neither changes anything.
   Any other result for a finished pair is refused, unless it's given as a correction.
 - A result or a date can be set aside, but not removed. A result that's set aside still counts for
@@ -82,6 +84,7 @@
   same dates. Checks that `--min-chance` rules out aren't counted.
 - `--from` and `--to` only choose among the history's dates. Pairs outside the period still shape
   the movements, and the chain that joins two of its dates may leave it.
-- Even one date from another history stops a rate. So two histories that overlap in time may leave a
-  period with no rate, until a pair joins them or one is set aside.
+- A period with dates of separate histories has no rate, even if just one date is from another. So
+  two histories that overlap in time may leave a period with no rate, until a pair joins them or
+  one is set aside.
 - A `--from` that equals `--to` is allowed, but holds one date at most, so it has no rate.

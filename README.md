@@ -155,13 +155,21 @@ $ pairnet rate site.json --from 2026-04-10 --to 2026-05-10 --json
 inclusive, and neither has to be an image date. A malformed date, or a `--from` that's later than
 `--to`, is refused with exit 2.
 
+If the history that it fits has any unchecked pair, it first prints a line on standard error. Both
+counts are of that whole history, whatever the period, and of no other. It still exits with 0.
+
+```text
+warning: this history has unchecked pairs (4 of 4 accepted), so the rate may be wrong
+```
+
 It exits with 4, and says `no rate` and why on standard error, in two cases:
 - The period has fewer than two of the history's dates.
 - It has dates that no chain of accepted pairs joins, which `show` lists under separate "Movement
   since" headings. Each of those starts from its own zero, so the movement between them is unknown.
   Choose a period within one of them, or process a pair that reconnects them.
 
-Its other exit codes are as for `show`.
+Its other exit codes are as for `show`. If the warning can't be written, it exits with 3, and prints
+no rate.
 
 ## How it decides
 
@@ -220,7 +228,9 @@ that were just ordered. A pair that's out of use joins no dates, and doesn't cou
 - It's their exact least-squares slope for a year of 365.25 days, rounded to 0.001 mm with a tie
   going to the even digit.
 - There's a rate just when the period has two or more dates with a known movement, and chains of
-  accepted pairs join them all.
+  accepted pairs join them all. It's then printed, unless it needs a warning that can't be written.
+- A warning has been written to standard error before the rate just when that rate's history has an
+  unchecked pair.
 
 **Saving and printing**
 - A run prints its report only after its save has succeeded. The report is of the network that it
@@ -247,6 +257,7 @@ running out of memory.
 - That `show` and `rate` act on the file and the options that you typed, such as `--from` and `--to`,
   and that `--json` is what chooses JSON.
 - The counts in the report, how far a suspect is off, and the best chance of those held back.
+- The warning's words and counts.
 - That a rate of zero has no sign, and which reason is given when there's no rate.
 - The order in which the report lists what's set aside or replaced, and how often it lists each.
 - The choice of which pair to blame or to order, including whether a check is ordered at all.

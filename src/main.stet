@@ -10,7 +10,7 @@ import ./input
 import ./network { MinQuality, Network, Percent, Progress, Refusal, Tolerance }
 import ./pair { Comparison, Item, Pair }
 import ./plan { Batch, Budget }
-import ./rate { NoRate, Period, Rate }
+import ./rate { NoRate, Period, Rate, Warning }
 import ./report { Report }
 import ./storage
 
@@ -360,9 +360,9 @@ fn show_rate(file: cli.File, options: RateOptions) {
   claim if succeeds { write_output returned _ }
   claim before storage.load(path) { path == file.path() }
 
-  // A rate that can be given is never withheld.
+  // A rate that can be given is never withheld, unless its warning can't be written.
   claim after storage.load returned _ { Rate.of called }
-  claim after Rate.of returned _ { write_output called }
+  claim after Rate.of returned _ { write_output called or Stderr.write returned :failed(_) }
 
   // What it prints is the rate of the history that `show` prints, over the period that was given.
   claim before write_output(output) {
@@ -391,10 +391,16 @@ fn show_rate(file: cli.File, options: RateOptions) {
       }
   }
 
-  history = report.history_of(load(file))
+  (history, review) = report.history_of(load(file))
   period = Period { from: options.from, to: options.to }
   fitted = Rate.of(history, period) catch reason { fail no_rate(reason) }
+  if Warning.of(review, fitted.first) is some(warning) { write_warning(warning.to_text()) }
   write_output(if options.json { fitted.to_json() } else { fitted.to_text() })
+}
+
+// Unlike `io.print_error`, this fails if the warning is lost, so that no rate follows without it.
+fn write_warning(warning: Str) {
+  if Stderr.write(warning) is not :done { fail Failure.output_lost("the warning was lost") }
 }
 
 fn no_rate(reason: NoRate) -> Failure {

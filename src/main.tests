@@ -1098,7 +1098,7 @@ test "the rate leaves out suspects and what's set aside, and follows a correctio
     write_results(["2026-04-25,2026-05-31,0.61,-6.1"], "fixed")
     expect run_command("run net --budget 0 --set-aside aside --corrections fixed").exit_code == 0
     expect run_command("rate net")
-      == success("-61.841 mm a year, from 2026-04-13 to 2026-05-31 (4 dates)\n")
+      == warned("-61.841 mm a year, from 2026-04-13 to 2026-05-31 (4 dates)\n", "1 of 4")
   })
 }
 
@@ -1108,15 +1108,17 @@ test "a rate's tie goes to the even digit, and zero has no sign" with scenarios 
       `2024-02-23 2024-03-06 {"finished":{"quality":0.800000,"movement":0.024}}`,
     ])
     expect run_command("rate net")
-      == success("0.730 mm a year, from 2024-02-23 to 2024-03-06 (2 dates)\n")
+      == warned("0.730 mm a year, from 2024-02-23 to 2024-03-06 (2 dates)\n", "1 of 1")
 
     write_old_network("2023-06-01 2026-06-03", [
       `2023-06-01 2026-06-03 {"finished":{"quality":0.500000,"movement":-0.001}}`,
     ])
     expect run_command("rate net")
-      == success("0.000 mm a year, from 2023-06-01 to 2026-06-03 (2 dates)\n")
-    expect run_command("rate net --json")
-      == success(`{"first":"2023-06-01","last":"2026-06-03","dates":2,"mm_per_year":0.000}` + "\n")
+      == warned("0.000 mm a year, from 2023-06-01 to 2026-06-03 (2 dates)\n", "1 of 1")
+    expect run_command("rate net --json") == warned(
+      `{"first":"2023-06-01","last":"2026-06-03","dates":2,"mm_per_year":0.000}` + "\n",
+      "1 of 1",
+    )
   })
 }
 
@@ -1145,15 +1147,15 @@ test "there's no rate across a gap in the history, until a pair spans it" with s
           + "Use --from and --to to keep within one movement history",
       )
     expect run_command("rate net --to 2026-04-24")
-      == success("-365.250 mm a year, from 2026-04-01 to 2026-04-13 (2 dates)\n")
+      == warned("-365.250 mm a year, from 2026-04-01 to 2026-04-13 (2 dates)\n", "1 of 1")
     expect run_command("rate net --from 2026-04-14")
-      == success("-730.500 mm a year, from 2026-04-25 to 2026-05-07 (2 dates)\n")
+      == warned("-730.500 mm a year, from 2026-04-25 to 2026-05-07 (2 dates)\n", "1 of 1")
 
     // The chain between these two dates leaves the period on both sides.
     write_results(["2026-04-01,2026-05-07,0.8,-48"])
     expect run_command("run net --budget 0 --results results").exit_code == 0
     expect run_command("rate net --from 2026-04-13 --to 2026-04-25")
-      == success("-365.250 mm a year, from 2026-04-13 to 2026-04-25 (2 dates)\n")
+      == warned("-365.250 mm a year, from 2026-04-13 to 2026-04-25 (2 dates)\n", "3 of 3")
   })
 }
 

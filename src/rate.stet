@@ -1,6 +1,8 @@
 // How fast the ground has moved: the slope of a straight line through the movement history.
 import json { Json }
 import time { Date }
+import ./closure { Review }
+import ./groups { Groups }
 import ./history { Point, Segment }
 import ./pair { Millimeters, Pair }
 
@@ -153,4 +155,23 @@ pub fn Rate.to_json(self) -> Text {
 
 pub fn Rate.to_text(self) -> Text {
   "{@mm_per_year} mm a year, from {@first} to {@last} ({@dates} dates)\n"
+}
+
+// How many of one movement history's accepted pairs are unchecked.
+pub data Warning { unchecked: Int, accepted: Int }
+
+// The warning for the history that has this date, or none if all of its pairs are checked.
+pub fn Warning.of(review: Review, date: Date) -> Warning? {
+  claim (result is not none) == review.has_unchecked_chained_to(date)
+
+  groups = Groups.of(review.accepted.keys())
+  unchecked = review.unchecked.keys().count(pair => groups.are_together(date, pair.first))
+  if unchecked == 0 { return none }
+  accepted = review.accepted.keys().count(pair => groups.are_together(date, pair.first))
+  Warning { unchecked, accepted }
+}
+
+pub fn Warning.to_text(self) -> Text {
+  "warning: this history has unchecked pairs ({@unchecked} of {@accepted} accepted), "
+    + "so the rate may be wrong\n"
 }

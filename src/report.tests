@@ -3,7 +3,7 @@ import time
 import ./network { MinQuality, Percent, Tolerance }
 import ./pair { Comparison, Item, Millimeters, Movement }
 import ./plan
-import ./rate { Period, Rate }
+import ./rate { Period, Rate, Warning }
 import ./samples { Image, day, pair_of, reached }
 
 type Outcome =
@@ -406,7 +406,9 @@ fn Team.run(edit self, edit network: Network, budget: SmallBudget) {
   @judge_overruled(report)
   @judge_lessons(report)
   judge_text(report, @min_chance)
-  expect history_of(network) == report.history
+  (segments, review) = history_of(network)
+  expect segments == report.history
+  judge_warnings(report, review)
   var left = @what_is_left()
   left.judge_pairs(report, budget, Outlook.learn(network))
   for order in report.next {
@@ -453,6 +455,17 @@ fn judge_rates(report: Report, accepted: [Pair]) {
     } else {
       expect Rate.of(report.history, period) fails _
     }
+  }
+}
+
+// Each date of a history has the same warning, which counts the pairs between that history's dates.
+fn judge_warnings(report: Report, review: Review) {
+  for segment in report.history {
+    dates = segment.points.map(point => point.date)
+    unchecked = report.unchecked.count(pair => dates.has(pair.second))
+    accepted = review.accepted.count((pair, _) => dates.has(pair.second))
+    expected = if unchecked > 0 { some(Warning { unchecked, accepted }) } else { none }
+    expect dates.all(date => Warning.of(review, date) == expected)
   }
 }
 

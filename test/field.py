@@ -185,6 +185,16 @@ def archive_that_sinks_as_fast_as_can_be_accepted():
     check_rate("steep")
 
 
+def rate_whose_warning_cannot_be_written():
+    dates = [START, START + datetime.timedelta(12)]
+    pairnet("init", "unwarned")
+    run("unwarned", 0, dates, [(*dates, 0.8, -2)])
+    with open(os.devnull) as read_only:
+        command = [os.environ["PROGRAM"], "rate", "unwarned"]
+        ended = subprocess.run(command, stdout=subprocess.PIPE, stderr=read_only)
+    assert (ended.returncode, ended.stdout) == (3, b"")
+
+
 def archive_with_every_pair_held_back():
     dates = [START + datetime.timedelta(day) for day in range(3650)]
     pairnet("init", "held")
@@ -200,4 +210,5 @@ five_years_with_winter_set_aside()
 archive_that_is_overruled_whole()
 archive_with_one_reference_date()
 archive_that_sinks_as_fast_as_can_be_accepted()
+rate_whose_warning_cannot_be_written()
 archive_with_every_pair_held_back()
