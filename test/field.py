@@ -32,8 +32,8 @@ def run(network, budget, dates, results, *options):
     return report
 
 
-def pairnet(*arguments):
-    return subprocess.check_output([os.environ["PROGRAM"], *arguments])
+def pairnet(*arguments, timeout=None):
+    return subprocess.check_output([os.environ["PROGRAM"], *arguments], timeout=timeout)
 
 
 def pairs_in(entries):
@@ -130,6 +130,46 @@ def ten_years_of_daily_images():
     check_rate("archive")
 
 
+def quickly(*arguments):
+    return json.loads(pairnet(*arguments, "--json", timeout=10))
+
+
+def load_quickly(network, dates, results):
+    """Returns the history and the rate. Each command has 10 s."""
+    write_lines("dates", dates)
+    write_results("results", results)
+    pairnet("init", network)
+    report = quickly("run", network, "--budget", "9", "--dates", "dates", "--results", "results")
+    [segment] = report["history"]
+    assert len(segment["points"]) == len(dates)
+    assert quickly("show", network)["history"] == [segment]
+    return segment, quickly("rate", network)["mm_per_year"]
+
+
+def spans_with(gaps):
+    return {(day, day + gap) for gap in gaps for day in range(3650 - gap)}
+
+
+def filled_with_long_spans(spans, longest, rng):
+    spans = set(spans)
+    while len(spans) < 36000:
+        first = rng.randrange(3650)
+        second = first + rng.randint(1, longest)
+        if second < 3650:
+            spans.add((first, second))
+    return spans
+
+
+def archives_with_long_pairs():
+    dates = [START + datetime.timedelta(day) for day in range(3650)]
+    regular = spans_with([1, 2, 3, 6, 12, 24, 48, 96, 180, 365])
+    scattered = filled_with_long_spans(spans_with([1, 2, 3]), 730, random.Random(1))
+    for network, spans in [("regular", regular), ("scattered", scattered)]:
+        results = [(dates[a], dates[b], 0.8, -SINKING_MM_A_DAY * (b - a)) for a, b in sorted(spans)]
+        segment, rate = load_quickly(network, dates, results)
+        assert worst_error(segment) < 0.0005 and rate == -36.525
+
+
 def five_years_with_winter_set_aside():
     """With no lowest chance, the snowy dates would take most of the orders."""
     rng = random.Random(1)
@@ -206,6 +246,7 @@ def archive_with_every_pair_held_back():
 five_years_of_images()
 site_whose_long_pairs_lose_a_cycle()
 ten_years_of_daily_images()
+archives_with_long_pairs()
 five_years_with_winter_set_aside()
 archive_that_is_overruled_whole()
 archive_with_one_reference_date()
