@@ -170,6 +170,35 @@ def archives_with_long_pairs():
         assert worst_error(segment) < 0.0005 and rate == -36.525
 
 
+def check_best_fit(segment, results):
+    """At each date the weighted errors cancel, but for the rounding of two figures in each."""
+    moved = {point["date"]: point["movement_mm"] for point in segment["points"]}
+    errors = {date: [] for date in moved}
+    for first, second, quality, movement in results:
+        error = moved[str(second)] - moved[str(first)] - movement
+        errors[str(first)].append((quality, -error))
+        errors[str(second)].append((quality, error))
+    for at_date in errors.values():
+        mean = sum(quality * error for quality, error in at_date) / sum(q for q, _ in at_date)
+        assert abs(mean) <= 0.001
+
+
+def archives_of_drawn_shapes():
+    """Whichever 36,000 pairs a team has, and in whatever order, they're fitted well and quickly."""
+    rng = random.Random(1)
+    dates = [START + datetime.timedelta(day) for day in range(3650)]
+    for longest in (15, 45, 120, 365, 1200, 3649):
+        gaps = [1] + rng.sample(range(2, longest), rng.randrange(8))
+        references = rng.sample(range(3650), rng.randrange(3))
+        stars = {(min(a, b), max(a, b)) for a in references for b in range(3650) if a != b}
+        results = []
+        for a, b in filled_with_long_spans(spans_with(gaps) | stars, longest, rng):
+            movement = -SINKING_MM_A_DAY * (b - a) + rng.randint(-99, 99) / 100
+            results.append((dates[a], dates[b], rng.randint(30, 100) / 100, movement))
+        segment, _ = load_quickly(f"drawn-{longest}", rng.sample(dates, len(dates)), results)
+        check_best_fit(segment, results)
+
+
 def five_years_with_winter_set_aside():
     """With no lowest chance, the snowy dates would take most of the orders."""
     rng = random.Random(1)
@@ -247,6 +276,7 @@ five_years_of_images()
 site_whose_long_pairs_lose_a_cycle()
 ten_years_of_daily_images()
 archives_with_long_pairs()
+archives_of_drawn_shapes()
 five_years_with_winter_set_aside()
 archive_that_is_overruled_whole()
 archive_with_one_reference_date()
