@@ -273,13 +273,24 @@ to have known dates, and a replaced result has to be a finished pair's.
 ## Size
 
 A first run on 600 dates takes 0.1 s. It weighs every possible pair, so 3,650 dates take about 2 s
-and 0.6 GB, and 10,000 take 17 s and 5 GB. With 3,650 dates and 36,000 results, a run takes about 1 s.
-Correcting all of those results adds little. Setting things aside can separate dates, and then the
+and 0.6 GB, and 10,000 take 17 s and 5 GB. Setting things aside can separate dates, and then the
 pairs between them are weighed as in a first run.
+
+Once the dates are joined, the time depends on how many pairs there are, and little on how long they
+are. Correcting every result adds little.
+
+| Archive | `run` | `rate` |
+|-|-|-|
+| 3,650 dates, 36,000 pairs of up to 10 days | 0.3 s | 0.1 s |
+| The same, with pairs of up to one, two or ten years | 0.7 s | 0.3 s |
+| 10,000 dates, 100,000 pairs of up to 10 days | 1.5 s | 0.4 s |
+| The same, with pairs of any length | 2 s | 1 s |
+| 300 dates, with all 44,850 pairs | 2 s | 0.8 s |
+| 3,580 dates, each paired with 70 reference dates | 20 s | 0.4 s |
+
+`show` takes no longer than `run`. Dates that have very many pairs cost the most, since every
+triangle is tested, and a run also looks at every two pairs that share a date.
 
 With a `--min-chance` above 0, both `run` and `show` also weigh every untried pair between separated
 dates, to count those that are held back. If no dates are joined yet, that adds 1.5 s for 3,650 dates
-and 11 s for 10,000. If they all are, it adds 0.1 s and 0.8 s.
-
-`rate` weighs no untried pairs. It takes 0.1 s for 3,650 dates with 36,000 results, and 0.4 s for
-10,000 dates with 100,000.
+and 11 s for 10,000. If they all are, it adds 0.1 s and 0.8 s. `rate` weighs no untried pairs.

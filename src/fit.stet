@@ -3,7 +3,12 @@
 // It removes one node at a time, and links that node's neighbors to each other so that their best
 // positions stay the same (the star-mesh transform). Going back through the removals, each node
 // then sits at the weighted mean of where its neighbors put it. This is a direct method, with no
-// convergence to wait for.
+// convergence to wait for. But where the differences reach far, nodes gain hundreds of neighbors,
+// and then the job is left to `descent`.
+import ./descent
+
+// Removing a node takes time and memory for every two of its neighbors.
+const max_neighbors = 80
 
 // A measurement of the position of `to`, less that of `from`.
 pub data Difference { from: Size, to: Size, amount: F64, weight: F64 } where from != to, weight > 0
@@ -14,6 +19,11 @@ data Link { weight: F64 = 0, pull: F64 = 0 }
 
 // Each connected set of nodes has an arbitrary zero, so only compare positions within one.
 pub fn positions(node_count: Size, differences: [Difference]) -> List<F64> {
+  by_removal(node_count, differences) else descent.positions(node_count, differences)
+}
+
+// Returns none if it would have to remove a node that has too many neighbors.
+fn by_removal(node_count: Size, differences: [Difference]) -> List<F64>? {
   var links = List.filled(node_count, Map<Int, Link>())
   for difference in differences {
     pull = difference.weight * difference.amount
@@ -25,6 +35,7 @@ pub fn positions(node_count: Size, differences: [Difference]) -> List<F64> {
   var remaining = List.filled_by(node_count, node => node), removed = List<Int>()
   while remaining.find_min_by(node => links[node].size) is some(at) {
     node = remaining.swap_remove(at)
+    if links[node].size > max_neighbors { return none }
     bypass(edit links, node)
     removed.push(node)
   }
