@@ -590,6 +590,56 @@ test "a results file that's cut short is refused, so the whole one can follow" w
   })
 }
 
+fn write_noted_results(notes: [Str; 3]) {
+  write_file(
+    "noted",
+    """
+      first,second,quality,movement_mm,note
+      2026-04-01,2026-04-13,0.8,-3.6,{notes[0]}
+      2026-04-13,2026-04-25,0.8,-3.6,{notes[1]}
+      2026-04-25,2026-05-07,0.8,-3.6,{notes[2]}
+
+      """,
+  )
+}
+
+test "bare ditto marks are refused, and quoted ones are read" with scenarios {
+  with_network(() => {
+    write_old_network(spring, [])
+    saved = read_file("net")
+    write_noted_results(["clear", `"`, `"`])
+    expect run_command("run net --budget 1 {each("--results", "--corrections")} noted") == refusal(
+      2,
+      "noted: line 3: a quote is still open at a line break, which no cell may hold. "
+        + "Look for a stray quote",
+    )
+    expect read_file("net") == saved
+
+    write_noted_results([`"clear, dry"`, `""""`, `""""`])
+    expect run_command("run net --budget 0 --results noted") == success("""
+      4 dates. Pairs: 3 accepted (3 unchecked), 0 suspect, 0 failed, 0 pending.
+
+      Unchecked pairs:
+        2026-04-01 2026-04-13
+        2026-04-13 2026-04-25
+        2026-04-25 2026-05-07
+
+      Movement since 2026-04-01, in mm:
+        2026-04-01    0.000
+        2026-04-13   -3.600
+        2026-04-25   -7.200
+        2026-05-07  -10.800
+
+      Pairs that worked, by season:
+        Mar-May  3 of 3
+
+      Pairs that worked, by gap:
+        8-14 days  3 of 3
+
+      """)
+  })
+}
+
 test "the report says what the lowest chance holds back, and what would allow it" with scenarios {
   with_network(() => {
     write_file("dates", "2026-04-01\n2026-04-13\n2026-07-30\n")
