@@ -87,6 +87,51 @@ test "a file that's cut inside a row is refused, and one that's cut after a row 
   }
 }
 
+// A stray quote may open a cell, or close the one that an earlier line left open.
+table Note     | written: Str | is_stray: Bool {
+  empty        | ""           | false
+  plain        | "dry"        | false
+  quoted       | `"a, b"`     | false
+  quoted_empty | `""`         | false
+  quoted_ditto | `""""`       | false
+  ditto        | `"`          | true
+  opened       | `"dry`       | true
+  closed       | `dry"`       | true
+  tripled      | `"""`        | true
+}
+
+test "every line of a file is read as a row, or else the first with a stray quote is named" (
+  notes: [Note; 4],
+  layout: Layout,
+  has_carriage_returns: Bool,
+) {
+  ending = if has_carriage_returns { "\r\n" } else { "\n" }
+  var text =
+    written_row(["first", "second", "quality", "movement_mm", notes[0].written], layout, ending)
+  for at in 1..4 {
+    text += written_row(["{day(0)}", "{day(at)}", "0.8", "-2", notes[at].written], layout, ending)
+  }
+
+  stray = notes.find_where(note => note.is_stray)
+  rows = parse_results(text) catch error {
+    expect stray == error.line - 1 and error.problem.ends_with("Look for a stray quote")
+    return
+  }
+
+  expect stray is none
+  expect rows.map(row => row.pair) == [pair_of(0, 1), pair_of(0, 2), pair_of(0, 3)]
+}
+
+test "no row can hide in a cell, whatever breaks its line and however the file ends" {
+  hidden = "\"{each("\n", "\r\n", "\r")}2026-01-01,2026-01-25,0.8,-2,\"{each("", "\n")}"
+  start = "\n{header.trim()},"
+  expect parse_results(start + hidden) fails BadLine { line: 2, .. }
+  expect parse_results("{start}note\n\n2026-01-01,2026-01-13,0.8,-2,{hidden}") fails BadLine {
+    line: 4,
+    ..,
+  }
+}
+
 test "a correction may be repeated in its file, but not contradicted" {
   rows = "{header}2026-01-01,2026-01-13,0.8,-2\n2026-01-13,2026-01-25,0.8,5\n"
   expect parse_corrections("{rows}2026-01-01,2026-01-13,0.80,-2.0001\n").size == 3
