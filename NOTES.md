@@ -28,6 +28,7 @@
 13. `rate` changes no file, and orders nothing.
 14. The rate comes from the same figures that `show` prints for that network.
 15. A rate from a history that has an unchecked pair never comes without the warning.
+16. A run that succeeds has skipped no row of its results or corrections.
 
 ## Other rules that a user would notice
 - `init` never replaces a file, and `run` never starts one, so a mistyped name can't reorder work.
@@ -52,6 +53,7 @@
   around it, and the last line needs no line break.
 - A result is taken for a pair that was never ordered, so that an archive can be loaded. Both of its
   dates have to be known, or given in the same run, and the earlier one has to come first.
+- A carriage return in a quoted cell counts as a line break, even with no line feed after it.
 - A result with no quality is refused, even if it has no movement. It may be a row that's yet to be
   filled in, and a pair that has failed is never ordered again.
 - Dates may arrive in any order, including ones that are older than the rest. The order in which

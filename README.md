@@ -71,6 +71,10 @@ refused, since it may be cut short. If it's whole, add the line break. This can'
 falls just after a line break, or a cut row that was given one afterward, so don't pass a file that's
 still being written. A blank file, a header alone and a file of dates need no last line break.
 
+No cell may hold a line break, even in the header or a column that's ignored, since two stray quotes,
+such as bare ditto marks, would hide the rows between them. Such a file is refused, with the line
+where that row begins. A quoted cell on one line is fine, as in `"clear, dry"`, or `""""` for a ditto.
+
 | Option of `run` | At first | Meaning. Each is remembered until you change it |
 |-|-|-|
 | `--min-quality` | 0.3 | A comparison below this has failed |
@@ -253,6 +257,7 @@ running out of memory.
 
 **Only tested:**
 - Reading and parsing the input, the error messages and the exit codes.
+- That a run which succeeds has skipped no row of its results or corrections.
 - That a run takes good input, and that bad input changes nothing.
 - That `show` and `rate` act on the file and the options that you typed, such as `--from` and `--to`,
   and that `--json` is what chooses JSON.

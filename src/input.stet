@@ -45,6 +45,7 @@ fn parse_item(text: Str, line: Int) -> Item {
 // Reads CSV that has a header. Other columns than `result_columns` are ignored.
 pub fn parse_results(text: Str) -> List<ResultLine> {
   if text.is_blank() { return [] }
+  check_line_breaks(text)
   read_rows(text) catch csv.ParseError(error) {
     fail BadLine { line: error.line, problem: "{error.kind.message()}" }
   }
@@ -75,6 +76,23 @@ pub fn parse_corrections(text: Str) -> List<ResultLine> {
 pub spec fn are_consistent(rows: [ResultLine]) -> Bool {
   every a in rows, b in rows {
     if a.pair == b.pair { a.comparison == b.comparison }
+  }
+}
+
+// CSV lets a quoted cell run over lines, so two stray quotes would hide the rows between them.
+fn check_line_breaks(text: Str) {
+  var line = 1, is_quoted = false
+  for byte in text.bytes {
+    match byte {
+      '"' => is_quoted = not is_quoted
+      '\n' | '\r' if is_quoted => {
+        problem =
+          "a quote is still open at a line break, which no cell may hold. Look for a stray quote"
+        fail BadLine { line, problem }
+      }
+      '\n' => line += 1
+      else => {}
+    }
   }
 }
 
