@@ -802,6 +802,57 @@ test "a correction counts for every purpose, and each replaced result is listed"
   })
 }
 
+test "a growing results file may hold the row that the same run corrects to" with scenarios {
+  with_network(() => {
+    recorded: List<Str> = [
+      `2026-04-01 2026-04-13 {"finished":{"quality":0.800000,"movement":-3.600}}`,
+      `2026-04-01 2026-04-25 {"finished":{"quality":0.800000,"movement":-7.200}}`,
+      `2026-04-13 2026-04-25 {"finished":{"quality":0.580000,"movement":24.400}}`,
+    ]
+
+    // The old row is either on record, or first recorded in this run.
+    write_old_network("2026-04-01 2026-04-13 2026-04-25", recorded[..each(3, 0)])
+    rows: List<Str> = [
+      "2026-04-01,2026-04-13,0.8,-3.6",
+      "2026-04-01,2026-04-25,0.8,-7.2",
+      "2026-04-13,2026-04-25,0.58,24.4",
+      "2026-04-13,2026-04-25,0.61,-3.6",
+    ]
+
+    write_results(rows)
+    write_results(["2026-04-13,2026-04-25,0.61,-3.6"], "fixed")
+    expect run_command("run net --budget 3 --results results --corrections fixed") == success("""
+      3 dates. Pairs: 3 accepted (0 unchecked), 0 suspect, 0 failed, 0 pending.
+
+      Replaced results:
+        2026-04-13 2026-04-25  quality 0.580000, 24.400 mm
+
+      Movement since 2026-04-01, in mm:
+        2026-04-01   0.000
+        2026-04-13  -3.600
+        2026-04-25  -7.200
+
+      Pairs that worked, by season:
+        Mar-May  3 of 3
+
+      Pairs that worked, by gap:
+        8-14 days   2 of 2
+        15-30 days  1 of 1
+
+      """)
+
+    saved = read_file("net")
+    write_results(rows + ["2026-04-13,2026-04-25,0.7,-3.9"])
+    write_results(["2026-04-13,2026-04-25,0.7,-3.8"], "fixed")
+    expect run_command("run net --budget 3 --results results --corrections fixed") == refusal(
+      2,
+      "results: line 6: 2026-04-13 2026-04-25 has already finished, with a different result. "
+        + "To replace it, use --corrections",
+    )
+    expect read_file("net") == saved
+  })
+}
+
 table BadCorrection | row: Str                       | problem: Str {
   pending           | "2026-04-13,2026-04-25,0.8,-2" | "2026-04-13 2026-04-25 has no result to correct, so give this one with --results"
   untried           | "2026-04-01,2026-05-07,0.8,-2" | "2026-04-01 2026-05-07 has no result to correct, so give this one with --results"
