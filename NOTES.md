@@ -40,7 +40,9 @@
 - An option that's given twice is refused, so a run takes one file of each kind. Only `--json` may
   be given twice.
 - A date may be given again, and so may any result that a pair ever had. Neither changes anything.
-  Any other result for a finished pair is refused, unless it's given as a correction.
+  Any other result for a finished pair is refused, unless it equals that run's correction for it.
+- A pair's first row in the results is the one that's recorded. So if a reprocessed row comes before
+  an old one that isn't on record yet, the old one is refused.
 - A result or a date can be set aside, but not removed. A result that's set aside still counts for
   learning, so only a correction takes a wrong one out of that.
 - A correction may be for a result that's given in the same run, and may go back to a result that

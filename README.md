@@ -134,9 +134,9 @@ doesn't restore it. One run can't both set aside and restore the same thing.
 
 **`--corrections`** has the form and rules of a results file. Each row replaces the result of a
 finished pair, for every purpose, and the network file keeps the old one. A file can't have two
-different corrections for one pair. `--results` may repeat any result that a pair ever had, so you
-can keep passing one growing file. But don't pass an outdated file of corrections, since it would
-put its results back.
+different corrections for one pair. `--results` may repeat any result that a pair ever had, or the
+same run's correction for it, so you can keep passing one growing file, with reprocessed rows after
+the old ones. But don't pass an outdated file of corrections, since it would put its results back.
 
 A network file from before these options opens with nothing set aside or replaced. After its next
 run, the older program refuses it.

@@ -247,7 +247,7 @@ fn advance(edit network: Network, options: RunOptions, given: Given) -> Report {
   if options.tolerance is some(tolerance) { network.thresholds.tolerance = tolerance }
   if options.min_chance is some(chance) { network.thresholds.min_chance = chance }
   for date in given.dates { network.add_date(date) }
-  record_results(edit network, given.results)
+  record_results(edit network, given.results, given.corrections.lines)
   record_corrections(edit network, given.corrections)
   record_set_aside(edit network, given.set_aside, given.restore)
   prove every pair, _ in (old network).pairs { network.pairs.has(pair) }
@@ -259,18 +259,40 @@ fn advance(edit network: Network, options: RunOptions, given: Given) -> Report {
   Report.of(network, batch)
 }
 
-fn record_results(edit network: Network, results: Results) {
+// A different result that's also its pair's correction is left for `record_corrections`.
+fn record_results(edit network: Network, results: Results, corrections: [input.ResultLine]) {
   claim network.remembers(old network)
   claim identical(network.dates, (old network).dates)
     and identical(network.set_aside, (old network).set_aside)
     and network.thresholds == (old network).thresholds
-  claim if succeeds { has_results(network, old network, results.lines, []) }
+  claim every pair: Pair, comparison: Comparison {
+    if network.results(pair).has(comparison) {
+      (old network).results(pair).has(comparison) or gives(results.lines, pair, comparison)
+    }
+  }
+
+  claim if succeeds {
+    every line in results.lines {
+      network.results(line.pair).has(line.comparison)
+        or gives(corrections, line.pair, line.comparison)
+    }
+  }
+
+  claim every pair, progress in (old network).pairs {
+    progress is :pending or network.results(pair) == (old network).results(pair)
+  }
+
   claim every pair, progress in network.pairs {
     if progress is :pending { (old network).pairs.has(pair) }
   }
 
+  corrected = Set.of(corrections.map(line => (line.pair, line.comparison)))
   for result in results.lines {
     network.record(result.pair, result.comparison) catch refusal {
+      if refusal is :different_result(_) and corrected.has((result.pair, result.comparison)) {
+        continue
+      }
+
       fail refused(results.file_name, result.line, refusal)
     }
   }
