@@ -289,7 +289,7 @@ are. Correcting every result adds little.
 | 3,650 dates, 36,000 pairs of up to 10 days | 0.3 s | 0.1 s |
 | The same, with pairs of up to one, two or ten years | 0.7 s | 0.3 s |
 | 10,000 dates, 100,000 pairs of up to 10 days | 1.5 s | 0.4 s |
-| The same, with pairs of any length | 2 s | 1 s |
+| The same, with pairs of any length | 3 s | 1 s |
 | 300 dates, with all 44,850 pairs | 2 s | 0.8 s |
 | 3,580 dates, each paired with 70 reference dates | 20 s | 0.4 s |
 

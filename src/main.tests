@@ -1262,6 +1262,7 @@ test "the rate is of the whole history or of a period, and changes no file" with
     expect run_command("rate net --from 2026-04-02 --to 2026-05-07 --json") == success(
       `{"first":"2026-04-13","last":"2026-05-07","dates":3,"mm_per_year":-77.372}` + "\n"
     )
+    expect run_command("rate net --json --json") == run_command("rate net --json")
     expect read_file("net") == saved
   })
 }
