@@ -1411,3 +1411,107 @@ test "whatever fails, a run is saved whole or not at all" with scenarios {
     check_all_or_nothing("run net --budget 9 --dates spring --results results", reads: ["show net"])
   })
 }
+
+// The columns come in another order, and some figures are just on the thresholds that are given.
+fn run_on_a_spreadsheet() -> CommandResult {
+  write_file("dates", "2026-10-19\n2026-09-25\n2026-09-13\n2026-09-01\n2026-08-20\n")
+  write_file(
+    "results",
+    "\u{feff}Job,Movement_mm,Quality,Second,First\r\n"
+      + "j1,-2,0.8,2026-09-01,2026-08-20\r\n"
+      + "j2,-3,0.25,2026-09-13,2026-09-01\r\n"
+      + "j3,-12,0.5,2026-09-13,2026-08-20\r\n"
+      + "j4,NaN,0.9,2026-09-25,2026-09-13\r\n"
+      + "j5,-4.8,0.7,2026-10-19,2026-09-25\r\n",
+  )
+
+  run_command("run net --budget 1 --dates dates --results results --min-quality 0.25 --tolerance 7")
+}
+
+test "a spreadsheet's results are judged by the run's thresholds, and refusals change nothing"
+    with scenarios {
+  with_network(() => {
+    counts = "5 dates. Pairs: 4 accepted (1 unchecked), 0 suspect, 1 failed, 1 pending.\n\n"
+    next = "Next pairs to process:\n  2026-09-01 2026-09-25  24 days  reconnect  84% likely to work"
+    findings = """
+
+
+      Unchecked pairs:
+        2026-09-25 2026-10-19
+
+      Movement since 2026-08-20, in mm:
+        2026-08-20    0.000
+        2026-09-01   -3.207
+        2026-09-13  -10.069
+
+      Movement since 2026-09-25, in mm:
+        2026-09-25   0.000
+        2026-10-19  -4.800
+
+      Pairs that worked, by season:
+        Jun-Aug  2 of 2
+        Sep-Nov  4 of 5
+
+      Pairs that worked, by gap:
+        8-14 days   2 of 3
+        15-30 days  2 of 2
+
+      """
+    expect run_on_a_spreadsheet() == success(counts + next + findings)
+
+    expect run_command("init net") == refusal(1, "net: it already exists")
+    expect run_command("rate net") == refusal(
+      4,
+      "no rate: no chain of accepted pairs joins 2026-09-13 and 2026-09-25. "
+        + "Use --from and --to to keep within one movement history",
+    )
+
+    write_file("aside", "2026-10-19\n2026-08-20 2026-09-13\n")
+    write_file("back", "2026-08-20,2026-09-13\n")
+    expect run_command("run net --budget 3 --tolerance 1 --set-aside aside --restore back")
+      == refusal(
+        2,
+        "back: line 1: 2026-08-20 2026-09-13 is also set aside in this run, by line 2 of aside",
+      )
+    expect run_command("show net")
+      == success("{counts}Still pending from earlier runs:\n  2026-09-01 2026-09-25{findings}")
+  })
+}
+
+test "a tolerance that's just below a triangle's miss makes its pairs suspect" with scenarios {
+  with_network(() => {
+    expect run_on_a_spreadsheet().exit_code == 0
+    off = `"triangles":{"closed":0,"failed":1,"worst_miss_mm":7.000}`
+    expect run_command("run net --budget 0 --tolerance 6.999 --json") == success(
+      [
+        `{"counts":{"dates":5,"accepted":1,"unchecked":1,"suspect":3,"failed":1,"pending":1},`,
+        `"next":[],"held_back":null,"pending":[{"first":"2026-09-01","second":"2026-09-25"}],`,
+        `"suspects":[{"pair":{"first":"2026-08-20","second":"2026-09-01"},` + off + "},",
+        `{"pair":{"first":"2026-08-20","second":"2026-09-13"},` + off + "},",
+        `{"pair":{"first":"2026-09-01","second":"2026-09-13"},` + off + "}],",
+        `"unchecked":[{"first":"2026-09-25","second":"2026-10-19"}],`,
+        `"set_aside":{"dates":[],"pairs":[]},"replaced":[],`,
+        `"history":[{"points":[{"date":"2026-09-25","movement_mm":0.000},`,
+        `{"date":"2026-10-19","movement_mm":-4.800}]}],`,
+        `"unconnected":["2026-08-20","2026-09-01","2026-09-13"],`,
+        `"seasons":[{"name":"Jun-Aug","tried":2,"worked":2},`,
+        `{"name":"Sep-Nov","tried":5,"worked":4}],`,
+        `"gaps":[{"name":"8-14 days","tried":3,"worked":2},`,
+        `{"name":"15-30 days","tried":2,"worked":2}]}`,
+        "\n",
+      ].join("")
+    )
+  })
+}
+
+test "a file that has set_aside without replaced is damaged, and not old" with scenarios {
+  with_network(() => {
+    contents = [
+      `{"thresholds":{"min_quality":0.300000,"tolerance":5.000,"min_chance":0},`,
+      `"dates":["2026-08-20","2026-09-01"],"pairs":[[{"first":"2026-08-20","second":"2026-09-01"},`,
+      `{"finished":{"quality":0.800000,"movement":-2.000}}]],"set_aside":[]}`,
+      "\n",
+    ].join("")
+    expect_damaged(contents, `"replaced": is needed`)
+  })
+}
