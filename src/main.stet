@@ -5,6 +5,7 @@ import json
 import system
 import time { Date }
 import ./closure { Review }
+import ./failure { Failure }
 import ./groups { is_chained }
 import ./input
 import ./network { MinQuality, Network, Percent, Progress, Refusal, Tolerance }
@@ -51,6 +52,12 @@ fn are_in_order(from: Date?, to: Date?) -> Bool {
 
 Command is cli.Cli
 
+fn Command.network_file(self) -> read cli.File {
+  match self {
+    :init(file) | :run(file, _) | :show(file, _) | :rate(file, _) => file
+  }
+}
+
 data Results { file_name: Text = "", lines: List<input.ResultLine> = [] }
 data Items { file_name: Text = "", lines: List<input.ItemLine> = [] }
 
@@ -62,9 +69,6 @@ data Given {
   set_aside: Items,
   restore: Items,
 }
-
-// Each case holds the message for the user.
-type Failure = bad_input(Text) | storage_failed(Text) | output_lost(Text) | no_rate(Text)
 
 // The network file is only started by `create`, and only changed by a run.
 claim never uses files except [files.read, storage.create, storage.update]
@@ -80,25 +84,23 @@ fn main() -> u8 {
 
   // Otherwise the last of two --results files would be read, and the other silently left out.
   command = cli.read<Command>("pairnet", reject_repeats: true) catch e { return cli.report(e) }
-  perform(command) catch failure {
-    return match failure {
-      :storage_failed(message) => report_error(1, message)
-      :bad_input(message) => report_error(2, message)
-      :output_lost(message) => report_error(3, message)
-      :no_rate(message) => report_error(4, message)
+  perform(command) catch e {
+    // The other files have failures of their own, so the first two are about the network file.
+    failed = match e {
+      io.Error(error) => failure.storage_failed(error)
+      json.Error(error) => failure.damaged(command.network_file().text(), error)
+      Failure(other) => other
     }
+
+    return failed.report()
   }
 
   0
 }
 
-fn report_error(exit_code: u8, message: Str) -> u8 {
-  io.report(exit_code, "pairnet: {system.unquoted_line(message)}")
-}
-
 fn perform(command: Command) {
   match command {
-    :init(file) => storage.create(file.path()) catch e { fail storage_failure(e) }
+    :init(file) => storage.create(file.path())
     :run(file, options) => run(file, options)
     :show(file, options) => show(file, options)
     :rate(file, options) => show_rate(file, options)
@@ -148,13 +150,7 @@ fn run(file: cli.File, options: RunOptions) {
   given = read_given(options)
   (report, min_chance) = storage.update(file.path(), (edit network) => {
     (advance(edit network, options, given), network.thresholds.min_chance)
-  }) catch e {
-    match e {
-      io.Error(error) => fail storage_failure(error)
-      json.Error(error) => fail damaged(file, error)
-      Failure(failure) => fail failure
-    }
-  }
+  })
 
   print(report, min_chance, options.json)
 }
@@ -293,7 +289,7 @@ fn record_results(edit network: Network, results: Results, corrections: [input.R
         continue
       }
 
-      fail refused(results.file_name, result.line, refusal)
+      fail failure.refused(results.file_name, result.line, refusal)
     }
   }
 }
@@ -313,7 +309,7 @@ fn record_corrections(edit network: Network, corrections: Results) {
     invariant has_results(network, old network, [], corrections.lines[..at])
 
     network.correct(correction.pair, correction.comparison) catch refusal {
-      fail refused(corrections.file_name, correction.line, refusal)
+      fail failure.refused(corrections.file_name, correction.line, refusal)
     }
   }
 }
@@ -333,7 +329,7 @@ fn record_set_aside(edit network: Network, set_aside: Items, restore: Items) {
     invariant every item: Item { lines_aside.has(item) == names(set_aside.lines[..at], item) }
 
     network.put_aside(named.item) catch refusal {
-      fail refused(set_aside.file_name, named.line, refusal)
+      fail failure.refused(set_aside.file_name, named.line, refusal)
     }
 
     lines_aside[named.item] = named.line
@@ -343,24 +339,13 @@ fn record_set_aside(edit network: Network, set_aside: Items, restore: Items) {
     if lines_aside.get(named.item) is some(line) {
       problem =
         "{named.item} is also set aside in this run, by line {line} of {set_aside.file_name}"
-      fail bad_line(restore.file_name, input.BadLine { line: named.line, problem })
+      fail failure.bad_line(restore.file_name, input.BadLine { line: named.line, problem })
     }
 
     network.restore(named.item) catch refusal {
-      fail refused(restore.file_name, named.line, refusal)
+      fail failure.refused(restore.file_name, named.line, refusal)
     }
   }
-}
-
-fn refused(file_name: Str, line: Int, refusal: Refusal) -> Failure {
-  problem = match refusal {
-    :unknown_date(date) => "{date} isn't an image date, so add it with --dates"
-    :different_result(pair) =>
-      "{pair} has already finished, with a different result. To replace it, use --corrections"
-    :no_result(pair) => "{pair} has no result to correct, so give this one with --results"
-  }
-
-  bad_line(file_name, input.BadLine { line, problem })
 }
 
 fn show(file: cli.File, options: ShowOptions) {
@@ -371,7 +356,7 @@ fn show(file: cli.File, options: ShowOptions) {
       and min_chance == loaded.thresholds.min_chance
   }
 
-  network = load(file)
+  network = storage.load(file.path())
   print(Report.of(network, Batch {}), network.thresholds.min_chance, options.json)
 }
 
@@ -413,36 +398,16 @@ fn show_rate(file: cli.File, options: RateOptions) {
       }
   }
 
-  (history, review) = report.history_of(load(file))
+  (history, review) = report.history_of(storage.load(file.path()))
   period = Period { from: options.from, to: options.to }
-  fitted = Rate.of(history, period) catch reason { fail no_rate(reason) }
+  fitted = Rate.of(history, period) catch reason { fail failure.no_rate(reason) }
   if Warning.of(review, fitted.first) is some(warning) { write_warning(warning.to_text()) }
   write_output(if options.json { fitted.to_json() } else { fitted.to_text() })
 }
 
 // Unlike `io.print_error`, this fails if the warning is lost, so that no rate follows without it.
 fn write_warning(warning: Str) {
-  if Stderr.write(warning) is not :done { fail Failure.output_lost("the warning was lost") }
-}
-
-fn no_rate(reason: NoRate) -> Failure {
-  problem = match reason {
-    :no_dates => "it takes two dates with a known movement, and the period has none"
-    :one_date(date) => "it takes two dates with a known movement, and the period has only {date}"
-    :separated(pair) => "no chain of accepted pairs joins {pair.first} and {pair.second}. "
-      + "Use --from and --to to keep within one movement history"
-  }
-
-  :no_rate("no rate: {problem}")
-}
-
-fn load(file: cli.File) -> Network {
-  storage.load(file.path()) catch e {
-    match e {
-      io.Error(error) => fail storage_failure(error)
-      json.Error(error) => fail damaged(file, error)
-    }
-  }
+  if Stderr.write(warning) is not :done { fail failure.lost_warning() }
 }
 
 fn print(report: Report, min_chance: Percent, as_json: Bool) {
@@ -456,7 +421,7 @@ fn print(report: Report, min_chance: Percent, as_json: Bool) {
 fn write_output(output: Str) {
   claim if succeeds { io.printed() == output.bytes }
 
-  io.write_stdout(output) catch e { fail Failure.output_lost("the report is incomplete: {e}") }
+  io.write_stdout(output) catch e { fail failure.lost_report(e) }
 }
 
 fn read_given(options: RunOptions) -> Given {
@@ -520,7 +485,7 @@ fn read_dates(file: cli.File) -> List<Date> {
   claim if succeeds { last input.parse_dates returned parsed and result == parsed }
 
   text = read_input(file)
-  input.parse_dates(text) catch e { fail bad_line(file.text(), e) }
+  input.parse_dates(text) catch e { fail failure.bad_line(file.text(), e) }
 }
 
 fn read_results(file: cli.File) -> Results {
@@ -529,7 +494,7 @@ fn read_results(file: cli.File) -> Results {
   }
 
   text = read_input(file)
-  lines = input.parse_results(text) catch e { fail bad_line(file.text(), e) }
+  lines = input.parse_results(text) catch e { fail failure.bad_line(file.text(), e) }
   Results { file_name: file.text(), lines }
 }
 
@@ -541,7 +506,7 @@ fn read_corrections(file: cli.File) -> Results {
   claim if succeeds { input.are_consistent(result.lines) }
 
   text = read_input(file)
-  lines = input.parse_corrections(text) catch e { fail bad_line(file.text(), e) }
+  lines = input.parse_corrections(text) catch e { fail failure.bad_line(file.text(), e) }
   Results { file_name: file.text(), lines }
 }
 
@@ -551,20 +516,10 @@ fn read_items(file: cli.File) -> Items {
   }
 
   text = read_input(file)
-  lines = input.parse_items(text) catch e { fail bad_line(file.text(), e) }
+  lines = input.parse_items(text) catch e { fail failure.bad_line(file.text(), e) }
   Items { file_name: file.text(), lines }
 }
 
 fn read_input(file: cli.File) -> Text {
-  io.read_text(file.path()) catch e { fail Failure.bad_input("{e.unquoted()}") }
-}
-
-fn bad_line(file_name: Str, error: input.BadLine) -> Failure {
-  :bad_input("{file_name}: line {error.line}: {error.problem}")
-}
-
-fn storage_failure(error: io.Error) -> Failure { :storage_failed("{error.unquoted()}") }
-
-fn damaged(file: cli.File, error: json.Error) -> Failure {
-  :storage_failed("{file.text()} isn't a network file, or is damaged: {error}")
+  io.read_text(file.path()) catch e { fail failure.unreadable_input(e) }
 }

@@ -878,7 +878,7 @@ fn refusal_of(edit network: Network, given: Given) -> Failure? {
     json: false,
   }
 
-  _ = advance(edit network, options, given) catch failure { return failure }
+  _ = advance(edit network, options, given) catch e { return e }
   none
 }
 
@@ -913,7 +913,8 @@ test "a run is refused just for a result that's neither first, on record nor its
   results = Results { file_name: "all", lines }
   given = Given { dates: [], results, corrections, set_aside: Items {}, restore: Items {} }
   if rows.find_where(((slot, version)) => not versions[slot].has(version)) is some(at) {
-    expect refusal_of(edit network, given) == refused("all", at, :different_result(lines[at].pair))
+    expect refusal_of(edit network, given)
+      == failure.refused("all", at, :different_result(lines[at].pair))
     return
   }
 
