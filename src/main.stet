@@ -7,6 +7,7 @@ import time { Date }
 import ./closure { Review }
 import ./command_line { Command, RateOptions, RunOptions, ShowOptions }
 import ./failure { Failure }
+import ./given { Given, InputFile }
 import ./groups { is_chained }
 import ./input
 import ./network { MinQuality, Network, Percent, Progress, Refusal, Tolerance }
@@ -15,18 +16,6 @@ import ./plan { Batch, Budget }
 import ./rate { NoRate, Period, Rate, Warning }
 import ./report { Report }
 import ./storage
-
-data Results { file_name: Text = "", lines: List<input.ResultLine> = [] }
-data Items { file_name: Text = "", lines: List<input.ItemLine> = [] }
-
-// What's in the files that a run's options name. A file that isn't named counts as empty.
-data Given {
-  dates: List<Date>,
-  results: Results,
-  corrections: Results,
-  set_aside: Items,
-  restore: Items,
-}
 
 // The network file is only started by `create`, and only changed by a run.
 claim never uses files except [files.read, storage.create, storage.update]
@@ -88,9 +77,9 @@ fn run(file: cli.File, options: RunOptions) {
   claim before print(_, _, _) {
     last storage.decode returned loaded
       and last storage.encode(saved) returned _
-      and last read_given(options) returned inputs
+      and last Given.read(options) returned inputs
       and has_thresholds(saved, loaded, options)
-      and has_dates(saved, loaded, inputs.dates)
+      and has_dates(saved, loaded, inputs.dates.lines)
       and has_results(saved, loaded, inputs.results.lines, inputs.corrections.lines)
       and has_set_aside(saved, loaded, inputs.set_aside.lines, inputs.restore.lines)
   }
@@ -105,7 +94,7 @@ fn run(file: cli.File, options: RunOptions) {
       and min_chance == saved.thresholds.min_chance
   }
 
-  given = read_given(options)
+  given = Given.read(options)
   (report, min_chance) = storage.update(file.path(), (edit network) => {
     (advance(edit network, options, given), network.thresholds.min_chance)
   })
@@ -179,7 +168,7 @@ fn advance(edit network: Network, options: RunOptions, given: Given) -> Report {
   proved require input.are_consistent(given.corrections.lines)
   claim network.remembers(old network)
   claim has_thresholds(network, old network, options)
-  claim has_dates(network, old network, given.dates)
+  claim has_dates(network, old network, given.dates.lines)
   claim if succeeds {
     has_results(network, old network, given.results.lines, given.corrections.lines)
   }
@@ -200,7 +189,7 @@ fn advance(edit network: Network, options: RunOptions, given: Given) -> Report {
   if options.min_quality is some(quality) { network.thresholds.min_quality = quality }
   if options.tolerance is some(tolerance) { network.thresholds.tolerance = tolerance }
   if options.min_chance is some(chance) { network.thresholds.min_chance = chance }
-  for date in given.dates { network.add_date(date) }
+  for date in given.dates.lines { network.add_date(date) }
   record_results(edit network, given.results, given.corrections.lines)
   record_corrections(edit network, given.corrections)
   record_set_aside(edit network, given.set_aside, given.restore)
@@ -214,7 +203,11 @@ fn advance(edit network: Network, options: RunOptions, given: Given) -> Report {
 }
 
 // A different result that's also its pair's correction is left for `record_corrections`.
-fn record_results(edit network: Network, results: Results, corrections: [input.ResultLine]) {
+fn record_results(
+  edit network: Network,
+  results: InputFile<input.ResultLine>,
+  corrections: [input.ResultLine],
+) {
   claim network.remembers(old network)
   claim identical(network.dates, (old network).dates)
     and identical(network.set_aside, (old network).set_aside)
@@ -247,12 +240,12 @@ fn record_results(edit network: Network, results: Results, corrections: [input.R
         continue
       }
 
-      fail failure.refused(results.file_name, result.line, refusal)
+      fail failure.refused(results.name, result.line, refusal)
     }
   }
 }
 
-fn record_corrections(edit network: Network, corrections: Results) {
+fn record_corrections(edit network: Network, corrections: InputFile<input.ResultLine>) {
   proved require input.are_consistent(corrections.lines)
   claim network.remembers(old network)
   claim identical(network.dates, (old network).dates)
@@ -267,12 +260,16 @@ fn record_corrections(edit network: Network, corrections: Results) {
     invariant has_results(network, old network, [], corrections.lines[..at])
 
     network.correct(correction.pair, correction.comparison) catch refusal {
-      fail failure.refused(corrections.file_name, correction.line, refusal)
+      fail failure.refused(corrections.name, correction.line, refusal)
     }
   }
 }
 
-fn record_set_aside(edit network: Network, set_aside: Items, restore: Items) {
+fn record_set_aside(
+  edit network: Network,
+  set_aside: InputFile<input.ItemLine>,
+  restore: InputFile<input.ItemLine>,
+) {
   claim identical(network.dates, (old network).dates)
     and identical(network.pairs, (old network).pairs)
     and identical(network.replaced, (old network).replaced)
@@ -287,7 +284,7 @@ fn record_set_aside(edit network: Network, set_aside: Items, restore: Items) {
     invariant every item: Item { lines_aside.has(item) == names(set_aside.lines[..at], item) }
 
     network.put_aside(named.item) catch refusal {
-      fail failure.refused(set_aside.file_name, named.line, refusal)
+      fail failure.refused(set_aside.name, named.line, refusal)
     }
 
     lines_aside[named.item] = named.line
@@ -295,13 +292,12 @@ fn record_set_aside(edit network: Network, set_aside: Items, restore: Items) {
 
   for named in restore.lines {
     if lines_aside.get(named.item) is some(line) {
-      problem =
-        "{named.item} is also set aside in this run, by line {line} of {set_aside.file_name}"
-      fail failure.bad_line(restore.file_name, input.BadLine { line: named.line, problem })
+      problem = "{named.item} is also set aside in this run, by line {line} of {set_aside.name}"
+      fail failure.bad_line(restore.name, input.BadLine { line: named.line, problem })
     }
 
     network.restore(named.item) catch refusal {
-      fail failure.refused(restore.file_name, named.line, refusal)
+      fail failure.refused(restore.name, named.line, refusal)
     }
   }
 }
@@ -380,104 +376,4 @@ fn write_output(output: Str) {
   claim if succeeds { io.printed() == output.bytes }
 
   io.write_stdout(output) catch e { fail failure.lost_report(e) }
-}
-
-fn read_given(options: RunOptions) -> Given {
-  claim if succeeds { input.are_consistent(result.corrections.lines) }
-  claim if succeeds {
-    if options.dates is some(named) {
-      any read_dates(file) returned dates { file == named and result.dates == dates }
-    } else {
-      result.dates.is_empty()
-    }
-  }
-
-  claim if succeeds {
-    if options.results is some(named) {
-      any read_results(file) returned results { file == named and result.results == results }
-    } else {
-      result.results.lines.is_empty()
-    }
-  }
-
-  claim if succeeds {
-    if options.corrections is some(named) {
-      any read_corrections(file) returned results {
-        file == named and result.corrections == results
-      }
-    } else {
-      result.corrections.lines.is_empty()
-    }
-  }
-
-  claim if succeeds {
-    if options.set_aside is some(named) {
-      any read_items(file) returned items { file == named and result.set_aside == items }
-    } else {
-      result.set_aside.lines.is_empty()
-    }
-  }
-
-  claim if succeeds {
-    if options.restore is some(named) {
-      any read_items(file) returned items { file == named and result.restore == items }
-    } else {
-      result.restore.lines.is_empty()
-    }
-  }
-
-  Given {
-    dates: if options.dates is some(file) { read_dates(file) } else { [] },
-    results: if options.results is some(file) { read_results(file) } else { Results {} },
-    corrections: if options.corrections is some(file) {
-      read_corrections(file)
-    } else {
-      Results {}
-    },
-    set_aside: if options.set_aside is some(file) { read_items(file) } else { Items {} },
-    restore: if options.restore is some(file) { read_items(file) } else { Items {} },
-  }
-}
-
-fn read_dates(file: cli.File) -> List<Date> {
-  claim if succeeds { last input.parse_dates returned parsed and result == parsed }
-
-  text = read_input(file)
-  input.parse_dates(text) catch e { fail failure.bad_line(file.text(), e) }
-}
-
-fn read_results(file: cli.File) -> Results {
-  claim if succeeds {
-    last input.parse_results returned parsed and result.lines == parsed
-  }
-
-  text = read_input(file)
-  lines = input.parse_results(text) catch e { fail failure.bad_line(file.text(), e) }
-  Results { file_name: file.text(), lines }
-}
-
-fn read_corrections(file: cli.File) -> Results {
-  claim if succeeds {
-    last input.parse_corrections returned parsed and result.lines == parsed
-  }
-
-  claim if succeeds { input.are_consistent(result.lines) }
-
-  text = read_input(file)
-  lines = input.parse_corrections(text) catch e { fail failure.bad_line(file.text(), e) }
-  Results { file_name: file.text(), lines }
-}
-
-fn read_items(file: cli.File) -> Items {
-  claim if succeeds {
-    last input.parse_items returned parsed and result.lines == parsed
-  }
-
-  text = read_input(file)
-  lines = input.parse_items(text) catch e { fail failure.bad_line(file.text(), e) }
-  Items { file_name: file.text(), lines }
-}
-
-fn read_input(file: cli.File) -> Text {
-  io.read_text(file.path()) catch e { fail failure.unreadable_input(e) }
 }

@@ -890,7 +890,7 @@ test "a run is refused just for a result that's neither first, on record nor its
 ) {
   var network = Network.new(), versions = List.filled(2, List<Version>())
   for date in days(3) { network.add_date(date) }
-  var corrections = Results { file_name: "fixed" }
+  var corrections = InputFile<input.ResultLine> { name: "fixed" }
   for slot in 0..2 {
     for at, version in had[slot] {
       row = result_line(0, slot, version)
@@ -910,8 +910,8 @@ test "a run is refused just for a result that's neither first, on record nor its
   }
 
   lines = List.filled_by(rows.size, at => result_line(at, rows[at].0, rows[at].1))
-  results = Results { file_name: "all", lines }
-  given = Given { dates: [], results, corrections, set_aside: Items {}, restore: Items {} }
+  results = InputFile { name: "all", lines }
+  given = Given { results, corrections }
   if rows.find_where(((slot, version)) => not versions[slot].has(version)) is some(at) {
     expect refusal_of(edit network, given)
       == failure.refused("all", at, :different_result(lines[at].pair))
