@@ -47,7 +47,7 @@ pub fn advance(edit network: Network, options: RunOptions, given: Given) -> Repo
   Report.of(network, batch)
 }
 
-// A different result that's also its pair's correction is left for `record_corrections`.
+// The corrections only say which results are repeats. It's `record_corrections` that makes them.
 fn record_results(
   edit network: Network,
   results: InputFile<ResultLine>,
@@ -78,13 +78,9 @@ fn record_results(
     if progress is :pending { (old network).pairs.has(pair) }
   }
 
-  corrected = Set.of(corrections.map(line => (line.pair, line.comparison)))
+  corrected = Map.of(corrections, line => (line.pair, line.comparison))
   for result in results.lines {
-    network.record(result.pair, result.comparison) catch refusal {
-      if refusal is :different_result(_) and corrected.has((result.pair, result.comparison)) {
-        continue
-      }
-
+    network.record(result.pair, result.comparison, corrected.get(result.pair)) catch refusal {
       fail failure.refused(results.name, result.line, refusal)
     }
   }

@@ -112,11 +112,19 @@ pub fn Network.add_date(edit self, date: Date) {
 }
 
 // The pair needn't have been ordered, so that a team can load the comparisons that it already has.
-pub fn Network.record(edit self, pair: Pair, comparison: Comparison) {
+// A finished pair only takes a repeat, which changes nothing.
+pub fn Network.record(
+  edit self,
+  pair: Pair,
+  comparison: Comparison,
+  correction: Comparison? = none,
+) {
   claim succeeds
     == (@dates.has(pair.first)
       and @dates.has(pair.second)
-      and ((old self).results(pair).is_empty() or (old self).results(pair).has(comparison)))
+      and ((old self).results(pair).is_empty()
+        or (old self).results(pair).has(comparison)
+        or correction == comparison))
 
   claim if succeeds and (old self).results(pair).is_empty() {
     @pairs.get(pair) == Progress.finished(comparison)
@@ -131,13 +139,19 @@ pub fn Network.record(edit self, pair: Pair, comparison: Comparison) {
   claim identical(self, Network { ..old self, pairs: @pairs })
 
   @check_dates([pair.first, pair.second])
-  if @pairs.get(pair) is some(:finished(current)) {
-    was_replaced = @replaced.get(pair) is some(earlier) and earlier.has(comparison)
-    if comparison == current or was_replaced { return }
+  if @pairs.get(pair) is some(:finished(_)) {
+    if @is_repeat(pair, comparison, correction) { return }
     fail Refusal.different_result(pair)
   }
 
   @pairs[pair] = :finished(comparison)
+}
+
+// A repeat is any result that the pair ever had, or the correction that this run will make to it.
+fn Network.is_repeat(self, pair: Pair, comparison: Comparison, correction: Comparison?) -> Bool {
+  @pairs.get(pair) == Progress.finished(comparison)
+    or (@replaced.get(pair) is some(earlier) and earlier.has(comparison))
+    or correction == comparison
 }
 
 // This is the only way for a result to change.
