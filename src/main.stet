@@ -8,6 +8,7 @@ import ./command_line { Command, RateOptions, RunOptions, ShowOptions }
 import ./failure { Failure }
 import ./given { Given }
 import ./groups { is_chained }
+import ./layout { report_text }
 import ./network { Percent }
 import ./plan { Batch }
 import ./rate { Period, Rate, Warning }
@@ -163,10 +164,11 @@ fn write_warning(warning: Str) {
 
 fn print(report: Report, min_chance: Percent, as_json: Bool) {
   claim if succeeds {
-    io.printed() == if as_json { report.to_json().bytes } else { report.to_text(min_chance).bytes }
+    io.printed()
+      == if as_json { report.to_json().bytes } else { report_text(report, min_chance).bytes }
   }
 
-  write_output(if as_json { report.to_json() } else { report.to_text(min_chance) })
+  write_output(if as_json { report.to_json() } else { report_text(report, min_chance) })
 }
 
 fn write_output(output: Str) {

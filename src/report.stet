@@ -1,7 +1,6 @@
-// What a run or `show` prints.
+// Works out what a run or `show` prints. `layout` turns that into text.
 import json { Json }
 import time { Date }
-import unicode
 import ./closure { Review, Tally, is_unchecked }
 import ./groups { is_chained, is_in_a_pair }
 import ./history { History, Segment }
@@ -236,93 +235,4 @@ pub fn Report.to_json(self) -> Text {
   claim json.means(result, self)
 
   json.encode(self) + "\n"
-}
-
-// Only the text names the lowest chance, in the heading for the pairs that it holds back.
-pub fn Report.to_text(self, min_chance: Percent) -> Text {
-  @counts.to_text()
-    + orders_text(@next)
-    + held_back_text(@held_back, min_chance)
-    + pairs_text("Still pending from earlier runs", @pending)
-    + suspects_text(@suspects)
-    + pairs_text("Unchecked pairs", @unchecked)
-    + @set_aside.to_text()
-    + replaced_text(@replaced)
-    + @history.map(segment => segment_text(segment)).join("")
-    + unconnected_text(@unconnected)
-    + lessons_text("Pairs that worked, by season", @seasons)
-    + lessons_text("Pairs that worked, by gap", @gaps)
-}
-
-fn Counts.to_text(self) -> Text {
-  "{@dates.with_noun("date", "dates")}. Pairs: {@accepted} accepted ({@unchecked} unchecked), "
-    + "{@suspect} suspect, {@failed} failed, {@pending} pending.\n"
-}
-
-fn orders_text(next: [Order]) -> Text {
-  section("Next pairs to process", next, [:left, :right, :left, :right], order => {
-    [
-      "{order.pair}",
-      order.pair.gap_days().with_noun("day", "days"),
-      order.reason.name,
-      "{order.chance_percent}% likely to work",
-    ]
-  })
-}
-
-fn held_back_text(held_back: HeldBack?, min_chance: Percent) -> Text {
-  held = held_back else return ""
-  pairs = held.pairs.with_noun("pair", "pairs")
-  "\nHeld back by --min-chance {min_chance}:\n"
-    + "  {pairs} that would join separated dates, up to {held.best_chance_percent}% likely to work\n"
-}
-
-fn pairs_text(title: Str, pairs: [Pair]) -> Text { section(title, pairs, [], pair => ["{pair}"]) }
-
-fn suspects_text(suspects: [Suspect]) -> Text {
-  section("Suspect pairs", suspects, [], suspect => {
-    Tally { closed, failed, worst_miss } = suspect.triangles
-    [
-      "{suspect.pair}",
-      "off in {failed} of {(closed + failed).with_noun("triangle", "triangles")}, by up to {worst_miss} mm",
-    ]
-  })
-}
-
-fn SetAside.to_text(self) -> Text {
-  rows = @dates.map(date => "{date}") + @pairs.map(pair => "{pair}")
-  section("Set aside", rows, [], row => [row])
-}
-
-fn replaced_text(results: [Replaced]) -> Text {
-  section("Replaced results", results, [], was => {
-    movement = if was.movement is some(amount) { "{amount} mm" } else { "no movement" }
-    ["{was.pair}", "quality {was.quality}, {movement}"]
-  })
-}
-
-fn segment_text(segment: Segment) -> Text {
-  title = "Movement since {segment.points[0].date}, in mm"
-  section(title, segment.points, [:left, :right], point => ["{point.date}", "{point.movement}"])
-}
-
-fn unconnected_text(dates: [Date]) -> Text {
-  title = "Dates with no accepted pair, so their movement is unknown"
-  section(title, dates, [], date => ["{date}"])
-}
-
-fn lessons_text(title: Str, lessons: [Lesson]) -> Text {
-  section(title, lessons, [], lesson => [lesson.name, "{lesson.worked} of {lesson.tried}"])
-}
-
-// A section that has no rows is left out.
-fn section<T>(
-  title: Str,
-  items: [T],
-  alignments: [unicode.Align],
-  row: fn(T) -> List<Text>,
-) -> Text {
-  if items.is_empty() { return "" }
-  lines = unicode.format_table(items.map(row), alignments)
-  "\n{title}:\n" + lines.lines().map(line => "  {line}\n").join("")
 }
