@@ -7,9 +7,9 @@ import ./input { BadLine, ItemLine, ResultLine, are_consistent }
 import ./network { Network, Progress }
 import ./pair { Comparison, Item, Pair }
 import ./plan
-import ./report { Report }
+import ./report { Printout }
 
-pub fn advance(edit network: Network, options: RunOptions, given: Given) -> Report {
+pub fn advance(edit network: Network, options: RunOptions, given: Given) -> Printout {
   proved require are_consistent(given.corrections.lines)
   claim network.remembers(old network)
   claim has_thresholds(network, old network, options)
@@ -22,13 +22,13 @@ pub fn advance(edit network: Network, options: RunOptions, given: Given) -> Repo
     has_set_aside(network, old network, given.set_aside.lines, given.restore.lines)
   }
 
-  claim if succeeds { result.next.size <= options.budget }
-  claim if succeeds { result.lists_new_orders(old network, network) }
+  claim if succeeds { result.report.next.size <= options.budget }
+  claim if succeeds { result.report.lists_new_orders(old network, network) }
   claim if succeeds {
     last plan.order_batch(planned, budget) returned batch
       and budget == options.budget
       and identical(planned, network)
-      and result == Report.of(network, batch)
+      and result == Printout.of(network, batch)
   }
 
   if options.min_quality is some(quality) { network.thresholds.min_quality = quality }
@@ -44,7 +44,7 @@ pub fn advance(edit network: Network, options: RunOptions, given: Given) -> Repo
   }
 
   batch = plan.order_batch(edit network, options.budget)
-  Report.of(network, batch)
+  Printout.of(network, batch)
 }
 
 // The corrections only say which results are repeats. It's `record_corrections` that makes them.

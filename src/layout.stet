@@ -6,13 +6,13 @@ import ./history { Segment }
 import ./network { Percent }
 import ./pair { Pair }
 import ./reconnect { HeldBack }
-import ./report { Counts, Lesson, Order, Replaced, Report, SetAside, Suspect }
+import ./report { Counts, Lesson, Order, Printout, Replaced, SetAside, Suspect }
 
-// Only the text names the lowest chance, in the heading for the pairs that it holds back.
-pub fn report_text(report: Report, min_chance: Percent) -> Text {
+pub fn report_text(printout: Printout) -> Text {
+  report = printout.report
   counts_text(report.counts)
     + orders_text(report.next)
-    + held_back_text(report.held_back, min_chance)
+    + held_back_text(report.held_back, printout.min_chance)
     + pairs_text("Still pending from earlier runs", report.pending)
     + suspects_text(report.suspects)
     + pairs_text("Unchecked pairs", report.unchecked)
@@ -44,8 +44,8 @@ fn orders_text(next: [Order]) -> Text {
 fn held_back_text(held_back: HeldBack?, min_chance: Percent) -> Text {
   held = held_back else return ""
   pairs = held.pairs.with_noun("pair", "pairs")
-  "\nHeld back by --min-chance {min_chance}:\n"
-    + "  {pairs} that would join separated dates, up to {held.best_chance_percent}% likely to work\n"
+  line = "{pairs} that would join separated dates, up to {held.best_chance_percent}% likely to work"
+  lines_text("Held back by --min-chance {min_chance}", [line])
 }
 
 fn pairs_text(title: Str, pairs: [Pair]) -> Text { section(title, pairs, [], pair => ["{pair}"]) }
@@ -61,8 +61,7 @@ fn suspects_text(suspects: [Suspect]) -> Text {
 }
 
 fn set_aside_text(aside: SetAside) -> Text {
-  rows = aside.dates.map(date => "{date}") + aside.pairs.map(pair => "{pair}")
-  section("Set aside", rows, [], row => [row])
+  lines_text("Set aside", aside.dates.map(date => "{date}") + aside.pairs.map(pair => "{pair}"))
 }
 
 fn replaced_text(results: [Replaced]) -> Text {
@@ -85,6 +84,8 @@ fn unconnected_text(dates: [Date]) -> Text {
 fn lessons_text(title: Str, lessons: [Lesson]) -> Text {
   section(title, lessons, [], lesson => [lesson.name, "{lesson.worked} of {lesson.tried}"])
 }
+
+fn lines_text(title: Str, lines: [Text]) -> Text { section(title, lines, [], line => [line]) }
 
 // A section that has no rows is left out.
 fn section<T>(

@@ -4,7 +4,8 @@ import ./plan
 import ./samples { pair_of }
 
 // The text has to say all that the report holds, and nothing else. Only its spacing is ignored.
-pub fn judge_text(report: Report, min_chance: Percent) {
+pub fn judge_text(printout: Printout, min_chance: Percent) {
+  report = printout.report
   Counts { dates, accepted, unchecked, suspect, failed, pending } = report.counts
   var expected: List<Text> = [
     "{dates} {if dates == 1 { "date" } else { "dates" }}. Pairs: {accepted} accepted ({unchecked} unchecked), "
@@ -58,8 +59,7 @@ pub fn judge_text(report: Report, min_chance: Percent) {
     expected += titled("Pairs that worked, by {kind}", rows)
   }
 
-  expect report_text(report, min_chance).lines().map(line => line.words().list().join(" "))
-    == expected
+  expect report_text(printout).lines().map(line => line.words().list().join(" ")) == expected
 }
 
 fn titled(title: Str, rows: [Text]) -> List<Text> {
@@ -80,8 +80,9 @@ test "a long report is printed whole" {
 
   _ = plan.order_batch(edit network, 100)
   batch = plan.order_batch(edit network, 100)
-  report = Report.of(network, batch)
+  printout = Printout.of(network, batch)
+  report = printout.report
   expect (report.next.size, report.pending.size, report.history.size) == (100, 100, 100)
   expect (report.suspects.size, report.unchecked.size, report.unconnected.size) == (300, 100, 400)
-  judge_text(report, 0)
+  judge_text(printout, 0)
 }

@@ -9,10 +9,9 @@ import ./failure { Failure }
 import ./given { Given }
 import ./groups { is_chained }
 import ./layout { report_text }
-import ./network { Percent }
 import ./plan { Batch }
 import ./rate { Period, Rate, Warning }
-import ./report { Report }
+import ./report { Printout, Report }
 import ./storage
 
 // The network file is only started by `create`, and only changed by a run.
@@ -54,7 +53,7 @@ fn perform(command: Command) {
 
 fn run(file: cli.File, options: RunOptions) {
   // An order that was printed but not saved would be ordered again.
-  claim before print(_, _, _) {
+  claim before print(_, _) {
     last storage.update(path, _) returned _ and path == file.path()
   }
 
@@ -63,16 +62,16 @@ fn run(file: cli.File, options: RunOptions) {
   claim if succeeds { print returned _ }
 
   // The orders that it prints are the ones that it saved, and the save forgot nothing.
-  claim before print(report, _, _) { report.next.size <= options.budget }
-  claim before print(report, _, _) {
+  claim before print(printout, _) { printout.report.next.size <= options.budget }
+  claim before print(printout, _) {
     last storage.decode returned loaded
       and last storage.encode(saved) returned _
       and saved.remembers(loaded)
-      and report.lists_new_orders(loaded, saved)
+      and printout.report.lists_new_orders(loaded, saved)
   }
 
   // What it was given has been saved.
-  claim before print(_, _, _) {
+  claim before print(_, _) {
     last storage.decode returned loaded
       and last storage.encode(saved) returned _
       and last Given.read(options) returned inputs
@@ -83,33 +82,26 @@ fn run(file: cli.File, options: RunOptions) {
   }
 
   // So the claims of `order_batch` and `Report.of` hold of what's saved and printed.
-  claim before print(report, min_chance, _) {
+  claim before print(printout, _) {
     last storage.encode(saved) returned _
       and last plan.order_batch(planned, budget) returned batch
       and budget == options.budget
       and identical(planned, saved)
-      and report == Report.of(saved, batch)
-      and min_chance == saved.thresholds.min_chance
+      and printout == Printout.of(saved, batch)
   }
 
   given = Given.read(options)
-  (report, min_chance) = storage.update(file.path(), (edit network) => {
-    (advance(edit network, options, given), network.thresholds.min_chance)
-  })
-
-  print(report, min_chance, options.json)
+  printout = storage.update(file.path(), (edit network) => advance(edit network, options, given))
+  print(printout, options.json)
 }
 
 fn show(file: cli.File, options: ShowOptions) {
   claim never uses files except [files.read]
-  claim before print(report, min_chance, _) {
-    last storage.decode returned loaded
-      and report == Report.of(loaded, Batch {})
-      and min_chance == loaded.thresholds.min_chance
+  claim before print(printout, _) {
+    last storage.decode returned loaded and printout == Printout.of(loaded, Batch {})
   }
 
-  network = storage.load(file.path())
-  print(Report.of(network, Batch {}), network.thresholds.min_chance, options.json)
+  print(Printout.of(storage.load(file.path()), Batch {}), options.json)
 }
 
 fn show_rate(file: cli.File, options: RateOptions) {
@@ -162,13 +154,13 @@ fn write_warning(warning: Str) {
   if Stderr.write(warning) is not :done { fail failure.lost_warning() }
 }
 
-fn print(report: Report, min_chance: Percent, as_json: Bool) {
+fn print(printout: Printout, as_json: Bool) {
   claim if succeeds {
     io.printed()
-      == if as_json { report.to_json().bytes } else { report_text(report, min_chance).bytes }
+      == if as_json { printout.report.to_json().bytes } else { report_text(printout).bytes }
   }
 
-  write_output(if as_json { report.to_json() } else { report_text(report, min_chance) })
+  write_output(if as_json { printout.report.to_json() } else { report_text(printout) })
 }
 
 fn write_output(output: Str) {

@@ -10,6 +10,17 @@ import ./pair { Comparison, Item, Movement, Pair, Quality, in_date_order }
 import ./plan { Batch, expected_links }
 import ./reconnect { HeldBack, is_held_back }
 
+// All that's needed to print a report in either form. The text names the lowest chance, in the
+// heading for the pairs that it holds back, but the JSON is just the report.
+pub data Printout { report: Report, min_chance: Percent }
+
+pub fn Printout.of(network: Network, batch: Batch) -> Printout {
+  claim result.report == Report.of(network, batch)
+  claim result.min_chance == network.thresholds.min_chance
+
+  Printout { report: Report.of(network, batch), min_chance: network.thresholds.min_chance }
+}
+
 pub data Report {
   counts: Counts,
   next: List<Order>,

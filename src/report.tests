@@ -339,10 +339,11 @@ fn Team.is_in_triangle_of(self, pair: Pair, sides: [Pair]) -> Bool {
 
 fn Team.run(edit self, edit network: Network, budget: SmallBudget) {
   batch = plan.order_batch(edit network, budget)
-  report = Report.of(network, batch)
+  printout = Printout.of(network, batch)
+  report = printout.report
   @judge_overruled(report)
   @judge_lessons(report)
-  judge_text(report, @min_chance)
+  judge_text(printout, @min_chance)
   (segments, review) = history_of(network)
   expect segments == report.history
   judge_warnings(report, review)
