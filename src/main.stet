@@ -8,6 +8,7 @@ import ./command_line { Command, RateOptions, RunOptions, ShowOptions }
 import ./failure { Failure }
 import ./given { Given }
 import ./groups { is_chained }
+import ./history { History }
 import ./layout { report_text }
 import ./plan { Batch }
 import ./rate { Period, Rate, Warning }
@@ -118,8 +119,8 @@ fn show_rate(file: cli.File, options: RateOptions) {
   // What it prints is the rate of the history that `show` prints, over the period that was given.
   claim before write_output(output) {
     last storage.decode returned loaded
-      and last Rate.of(history, period) returned fitted
-      and (if Report.of(loaded, Batch {}) returns shown { history == shown.history })
+      and last Rate.of(segments, period) returned fitted
+      and (if Report.of(loaded, Batch {}) returns shown { segments == shown.history })
       and period == Period { from: options.from, to: options.to }
       and output == if options.json { fitted.to_json() } else { fitted.to_text() }
   }
@@ -142,9 +143,12 @@ fn show_rate(file: cli.File, options: RateOptions) {
       }
   }
 
-  (history, review) = report.history_of(storage.load(file.path()))
+  // It needs only the report's history, and the rest of a report can take far longer to work out.
+  network = storage.load(file.path())
+  review = Review.of(network)
+  segments = History.of(network.dates_in_use(), review.accepted).segments
   period = Period { from: options.from, to: options.to }
-  fitted = Rate.of(history, period) catch reason { fail failure.no_rate(reason) }
+  fitted = Rate.of(segments, period) catch reason { fail failure.no_rate(reason) }
   if Warning.of(review, fitted.first) is some(warning) { write_warning(warning.to_text()) }
   write_output(if options.json { fitted.to_json() } else { fitted.to_text() })
 }

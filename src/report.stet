@@ -165,15 +165,6 @@ pub fn Report.of(network: Network, batch: Batch) -> Report {
   }
 }
 
-// The report's history, and the review behind it. The rest of a report can take far longer to work
-// out.
-pub fn history_of(network: Network) -> (List<Segment>, Review) {
-  claim if Report.of(network, Batch {}) returns shown { result.0 == shown.history }
-
-  review = Review.of(network)
-  (History.of(network.dates_in_use(), review.accepted).segments, review)
-}
-
 fn count(network: Network, review: Review) -> Counts {
   Counts {
     dates: network.dates_in_use().size,

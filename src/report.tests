@@ -344,8 +344,8 @@ fn Team.run(edit self, edit network: Network, budget: SmallBudget) {
   @judge_overruled(report)
   @judge_lessons(report)
   judge_text(printout, @min_chance)
-  (segments, review) = history_of(network)
-  expect segments == report.history
+  review = Review.of(network)
+  expect History.of(network.dates_in_use(), review.accepted).segments == report.history
   judge_warnings(report, review)
   var left = @what_is_left()
   left.judge_pairs(report, budget, Outlook.learn(network))
