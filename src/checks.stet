@@ -2,14 +2,12 @@
 import time { Date }
 import ./closure { Review }
 import ./network { Network }
-import ./outlook { Outlook, rank_of }
+import ./outlook { Outlook }
 import ./pair { Pair, in_date_order }
+import ./ranking { Rank, is_likely }
 
 // A suspect gets a second triangle, which either clears it or confirms it.
 const triangles_for_a_suspect = 2
-
-// Checking a pending pair saves a round of waiting, but is wasted if that pair fails.
-const min_chance_to_check_early = 0.5
 
 // Checks suspects first, then accepted pairs, and then the pending ones that are likely to work.
 // It leaves the rest of the budget unspent once no pair needs a check that can be made.
@@ -19,8 +17,9 @@ pub fn order(edit network: Network, review: Review, outlook: Outlook, budget: In
   claim network.has_ordered(old network, result)
   claim every pair in result { outlook.is_worth_trying(pair, network.thresholds.min_chance) }
 
+  // Checking a pending pair saves a round of waiting, but is wasted if that pair fails.
   pending = in_date_order(network.pending())
-  promising = pending.filter(pair => outlook.chance(pair) >= min_chance_to_check_early)
+  promising = pending.filter(pair => is_likely(outlook.chance(pair)))
   accepted = in_date_order(review.accepted.keys())
   var supports = Supports.of(accepted, pending), batch = List<Pair>()
   suspects = in_date_order(review.suspects.keys())
@@ -67,7 +66,7 @@ fn sort_key(
   unchecked: Set<Pair>,
   supports: Supports,
   outlook: Outlook,
-) -> (Int, F64) {
+) -> (Rank, F64) {
   support_chance = if supports.pending.has(option.support) {
     outlook.chance(option.support)
   } else {
@@ -76,7 +75,7 @@ fn sort_key(
 
   checked = if unchecked.has(option.support) { 2.0 } else { 1.0 }
   chance = outlook.chance(option.added)
-  (rank_of(option.added, chance), -(checked * support_chance * chance))
+  (Rank.of(option.added, chance), -(checked * support_chance * chance))
 }
 
 // The pairs that a check can lean on, which are accepted or pending. A triangle with a second

@@ -110,11 +110,5 @@ pub fn Outlook.is_worth_trying(self, pair: Pair, min_chance: Percent) -> Bool {
   min_chance == 0 or 100 * @chance(pair) >= F64(min_chance)
 }
 
-// Pairs with a lower rank are ordered first. Those that are likely to work go by their gap, since a
-// long pair can work and yet be off by a cycle. The rest all tie for last.
-pub fn rank_of(pair: Pair, chance: F64) -> Int {
-  if chance >= 0.5 { pair.gap_days() } else { Int.max_value() }
-}
-
 // Returns none if no finished pair has this feature.
 pub fn Outlook.record(self, feature: Feature) -> Record? { @records.get(feature) }

@@ -133,13 +133,6 @@ test "setting things aside changes no chance" (archive: Archive, seed: Int) {
   expect Outlook.learn(network) == outlook
 }
 
-test "a pair is likely to work from 50%, before rounding, and the rest all tie" {
-  (short, long) = (pair_of(0, 1), pair_of(0, 90))
-  expect rank_of(short, 0.5) < rank_of(long, 0.99)
-  expect rank_of(long, 0.5) < rank_of(short, 0.4999)
-  expect rank_of(long, 0.4999) == rank_of(short, 0.1)
-}
-
 test "each month is in its season" {
   labels = List.filled_by(12, index => {
     Season.of(Date.of(2026, index + 1, 1) else panic("that's a date")).label[..3]

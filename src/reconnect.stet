@@ -2,8 +2,9 @@
 import time { Date }
 import ./groups { Groups, is_chained }
 import ./network { Network }
-import ./outlook { Outlook, rank_of }
+import ./outlook { Outlook }
 import ./pair { Pair }
+import ./ranking { Rank }
 
 // Whether each pair of `batch` joins dates that `links` and the pairs before it leave separated.
 pub spec fn each_reconnects(links: [Pair], batch: [Pair]) -> Bool {
@@ -41,7 +42,7 @@ pub fn order(edit network: Network, links: [Pair], outlook: Outlook, budget: Int
   ranked.retain(pair => outlook.is_worth_trying(pair, min_chance))
   ranked.sort_by(pair => {
     chance = outlook.chance(pair)
-    (rank_of(pair, chance), -chance)
+    (Rank.of(pair, chance), -chance)
   })
 
   // No pair that would reconnect is missing from the ranking.
