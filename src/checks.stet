@@ -23,7 +23,9 @@ pub fn order(edit network: Network, review: Review, outlook: Outlook, budget: In
   accepted = in_date_order(review.accepted.keys())
   var supports = Supports.of(accepted, pending), batch = List<Pair>()
   suspects = in_date_order(review.suspects.keys())
-  var unchecked =
+
+  // These may be suspect or pending, as well as among the unchecked pairs that the report lists.
+  var needing_check =
     Set.of((suspects + accepted + pending).filter(pair => needs_check(pair, review, supports)))
   for pair in suspects + accepted + promising {
     invariant network.has_ordered(old network, batch)
@@ -32,18 +34,19 @@ pub fn order(edit network: Network, review: Review, outlook: Outlook, budget: In
     }
 
     if batch.size == budget { break }
-    if not unchecked.has(pair) { continue }
+    if not needing_check.has(pair) { continue }
     options = supports.completions(pair).filter(
       option => network.can_order(option.added)
         and outlook.is_worth_trying(option.added, network.thresholds.min_chance)
     )
-    best = options.min_by(option => sort_key(option, unchecked, supports, outlook)) else continue
+    best =
+      options.min_by(option => sort_key(option, needing_check, supports, outlook)) else continue
     network.order(best.added)
     supports.add_pending(best.added)
     batch.push(best.added)
 
     // The new pair may complete other triangles than the one that it was chosen for.
-    for sides in supports.completions(best.added) { unchecked.swap_remove(sides.added) }
+    for sides in supports.completions(best.added) { needing_check.swap_remove(sides.added) }
   }
 
   batch
@@ -63,7 +66,7 @@ fn needs_check(pair: Pair, review: Review, supports: Supports) -> Bool {
 // Options go by rank, and then by how many pairs the new triangle can be expected to check.
 fn sort_key(
   option: Completion,
-  unchecked: Set<Pair>,
+  needing_check: Set<Pair>,
   supports: Supports,
   outlook: Outlook,
 ) -> (Rank, F64) {
@@ -73,7 +76,7 @@ fn sort_key(
     1.0
   }
 
-  checked = if unchecked.has(option.support) { 2.0 } else { 1.0 }
+  checked = if needing_check.has(option.support) { 2.0 } else { 1.0 }
   chance = outlook.chance(option.added)
   (Rank.of(option.added, chance), -(checked * support_chance * chance))
 }

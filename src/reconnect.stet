@@ -11,15 +11,19 @@ pub spec fn each_reconnects(links: [Pair], batch: [Pair]) -> Bool {
   every at, pair in batch { not is_chained(links + batch[..at], pair.first, pair.second) }
 }
 
-// Whether no untried pair that's worth trying would join dates that `links` leave separated. It
-// doesn't use `can_order`, or a slip there could leave a gap open with every claim still true.
+// Whether the pair is between known dates, has never been ordered or recorded, and is in use. This
+// doesn't call `can_order`, or a slip there could leave a gap open with every claim still true.
+spec fn is_untried(pair: Pair, network: Network) -> Bool {
+  network.dates.has(pair.first)
+    and network.dates.has(pair.second)
+    and not network.pairs.has(pair)
+    and not network.is_out_of_use(pair)
+}
+
+// Whether no untried pair that's worth trying would join dates that `links` leave separated.
 pub spec fn none_would_reconnect(network: Network, outlook: Outlook, links: [Pair]) -> Bool {
   every pair: Pair {
-    if network.dates.has(pair.first)
-        and network.dates.has(pair.second)
-        and not network.pairs.has(pair)
-        and not network.is_out_of_use(pair)
-        and outlook.is_worth_trying(pair, network.thresholds.min_chance) {
+    if is_untried(pair, network) and outlook.is_worth_trying(pair, network.thresholds.min_chance) {
       is_chained(links, pair.first, pair.second)
     }
   }
@@ -84,10 +88,7 @@ pub fn order(edit network: Network, links: [Pair], outlook: Outlook, budget: Int
 pub data HeldBack { pairs: Int, best_chance_percent: Int }
 
 pub spec fn is_held_back(pair: Pair, network: Network, outlook: Outlook, links: [Pair]) -> Bool {
-  network.dates.has(pair.first)
-    and network.dates.has(pair.second)
-    and not network.pairs.has(pair)
-    and not network.is_out_of_use(pair)
+  is_untried(pair, network)
     and not outlook.is_worth_trying(pair, network.thresholds.min_chance)
     and not is_chained(links, pair.first, pair.second)
 }
