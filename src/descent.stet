@@ -1,15 +1,17 @@
-// The same least squares as in `fit`, found in rounds by conjugate gradients. A round only visits
-// each difference once, however the nodes are linked.
+// The least squares of `fit`, found in rounds by conjugate gradients. A round only visits each
+// difference once, however the nodes are linked.
+//
+// Think of each difference as a spring, whose stiffness is its weight. It pulls on its two nodes by
+// its weight times its error, and the best positions are those at which all the pulls cancel.
 //
 // Each round is steered by the exact answer for a tree of the heaviest differences. Without that,
 // very unequal weights would take far more rounds, and nothing would say when to stop.
 import math { ExactSum, dot }
-import ./fit { Difference }
+import ./difference { Difference }
 
 // How far a position may be from the best one, apart from rounding errors.
 const precision = 1e-7
 
-// Each connected set of nodes has an arbitrary zero, so only compare positions within one.
 pub fn positions(node_count: Size, differences: [Difference]) -> List<F64> {
   tree = Tree.heaviest(node_count, differences)
   var found = List.filled(node_count, F64(0))
@@ -19,6 +21,8 @@ pub fn positions(node_count: Size, differences: [Difference]) -> List<F64> {
   found
 }
 
+// `strain` measures how far the nodes are from rest. It's each node's pull times how far the tree
+// alone would let that node move, added up, so it's zero just when all the pulls cancel.
 fn descend(edit found: [F64], differences: [Difference], tree: Tree) {
   var pulls = pulls_at(found, differences)
   var direction = tree.moves(pulls), strain = dot(pulls, direction)

@@ -52,7 +52,7 @@ test "both methods agree, even where rounding errors are at their worst" (
     }
   }
 
-  direct = by_removal(clusters * size, differences) else panic("the clusters are small")
+  direct = removal.positions(clusters * size, differences) else panic("the clusters are small")
   found = descent.positions(clusters * size, differences)
   for node, position in found {
     expect (position - found[0] - (direct[node] - direct[0])).abs() < 1e-6

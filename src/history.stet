@@ -1,6 +1,7 @@
 // How far the ground had moved at each date.
 import json { Json }
 import time { Date }
+import ./difference { Difference }
 import ./fit
 import ./groups { Groups, is_chained, is_in_a_pair }
 import ./network { Measurement }
@@ -141,7 +142,7 @@ fn Segment.of(dates: [Date], positions: Map<Date, F64>) -> Segment {
 fn fit_positions(dates: [Date], accepted: Map<Pair, Measurement>) -> Map<Date, F64> {
   var nodes = Map<Date, Size>()
   for node, date in dates { nodes[date] = node }
-  differences = accepted.map((pair, measured) => fit.Difference {
+  differences = accepted.map((pair, measured) => Difference {
     from: nodes[pair.first],
     to: nodes[pair.second],
     amount: F64(measured.movement),

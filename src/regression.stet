@@ -14,15 +14,16 @@ const precision = 0.00001
 pub fn chance_from(log_odds: F64) -> F64 { 1 / (1 + (-log_odds).exp()) }
 
 pub fn best_effects(feature_count: Size, trials: [Trial]) -> List<F64> {
-  var fit = Fit.of(List.filled(feature_count, F64(0)), trials)
-  while length(fit.slope) > precision { fit = fit.improved(trials) }
-  fit.effects
+  var estimate = Estimate.of(List.filled(feature_count, F64(0)), trials)
+  while length(estimate.slope) > precision { estimate = estimate.improved(trials) }
+  estimate.effects
 }
 
-// `slope` is that of the log posterior, for each effect. `variances` are those of the trials.
-data Fit { effects: List<F64>, slope: List<F64>, variances: List<F64> }
+// The effects that have been reached so far. `slope` is that of the log posterior, for each effect.
+// `variances` are those of the trials.
+data Estimate { effects: List<F64>, slope: List<F64>, variances: List<F64> }
 
-fn Fit.of(take effects: List<F64>, trials: [Trial]) -> Fit {
+fn Estimate.of(take effects: List<F64>, trials: [Trial]) -> Estimate {
   var slope = effects.map(effect => -effect), variances = List<F64>()
   for trial in trials {
     chance = chance_from(trial.prior_log_odds + trial.sum_of(effects))
@@ -31,15 +32,15 @@ fn Fit.of(take effects: List<F64>, trials: [Trial]) -> Fit {
     variances.push(chance * (1 - chance))
   }
 
-  Fit { effects, slope, variances }
+  Estimate { effects, slope, variances }
 }
 
 // A whole step can overshoot, so it's halved until the slope has come down in proportion to it.
-fn Fit.improved(self, trials: [Trial]) -> Fit {
+fn Estimate.improved(self, trials: [Trial]) -> Estimate {
   step = @newton_step(trials)
   var share = 1.0
   while share > F64.epsilon() {
-    moved = Fit.of(plus(@effects, share, step), trials)
+    moved = Estimate.of(plus(@effects, share, step), trials)
     if length(moved.slope) < (1 - share / 4) * length(@slope) { return moved }
     share /= 2
   }
@@ -49,7 +50,7 @@ fn Fit.improved(self, trials: [Trial]) -> Fit {
 
 // Finds a step that would leave a tenth of the slope if the curvature stayed as it is, by
 // conjugate gradients.
-fn Fit.newton_step(self, trials: [Trial]) -> List<F64> {
+fn Estimate.newton_step(self, trials: [Trial]) -> List<F64> {
   var step = List.filled(@slope.size, F64(0)), left = copy @slope, direction = copy @slope
   while length(left) > length(@slope) / 10 {
     drop = @slope_drop(direction, trials)
@@ -64,7 +65,7 @@ fn Fit.newton_step(self, trials: [Trial]) -> List<F64> {
 }
 
 // How fast the slope falls as the effects move in this direction.
-fn Fit.slope_drop(self, direction: [F64], trials: [Trial]) -> List<F64> {
+fn Estimate.slope_drop(self, direction: [F64], trials: [Trial]) -> List<F64> {
   var drop = copy direction
   for at, trial in trials {
     change = @variances[at] * trial.sum_of(direction)
