@@ -1,6 +1,6 @@
 import ./failure { Failure }
 import ./pair { Millimeters }
-import ./samples { days, pair_of }
+import ./samples { days, network_with, pair_of }
 
 type Slot = Int where 0 <= it < 2
 type Version = Int where 0 <= it < 4
@@ -35,8 +35,7 @@ test "a run is refused just for a result that's neither first, on record nor its
   rows: List<(Slot, Version)>,
   corrected: [Version?; 2],
 ) {
-  var network = Network.new(), versions = List.filled(2, List<Version>())
-  for date in days(3) { network.add_date(date) }
+  var network = network_with(days(3)), versions = List.filled(2, List<Version>())
   var corrections = InputFile<ResultLine> { name: "fixed" }
   for slot in 0..2 {
     for at, version in had[slot] {

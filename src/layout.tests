@@ -1,7 +1,6 @@
-import ./network { Network }
 import ./pair { Comparison }
 import ./plan
-import ./samples { pair_of }
+import ./samples { days, network_with, pair_of }
 
 // The text has to say all that the report holds, and nothing else. Only its spacing is ignored.
 pub fn judge_text(printout: Printout, min_chance: Percent) {
@@ -70,8 +69,7 @@ fn titled(title: Str, rows: [Text]) -> List<Text> {
 
 // Generated networks are too small to show a list that's cut short.
 test "a long report is printed whole" {
-  var network = Network.new()
-  for date in samples.days(600) { network.add_date(date) }
+  var network = network_with(days(600))
   for image in 0..600 by 6 {
     for (a, b) in [(0, 1), (2, 3), (3, 4), (2, 4)] {
       network.record(pair_of(image + a, image + b), Comparison { quality: 0.8, movement: 28 })

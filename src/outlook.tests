@@ -1,15 +1,18 @@
 import random
 import ./pair { Comparison }
-import ./samples { day, days, pair_of }
+import ./samples { date_of, day, days, days_after, network_with, pair_of }
+
+fn comparison(has_worked: Bool) -> Comparison {
+  Comparison { quality: if has_worked { 0.8 } else { 0.1 }, movement: 0 }
+}
 
 // Learns from two years of images, each compared with those that are `steps` later.
 fn learned_from(steps: [Int], works: fn(Pair) -> Bool) -> Outlook {
-  var network = Network.new()
-  for date in days(61) { network.add_date(date) }
+  var network = network_with(days(61))
   for step in steps {
     for image in 0..61 - step {
       pair = pair_of(image, image + step)
-      network.record(pair, Comparison { quality: if works(pair) { 0.8 } else { 0.1 }, movement: 0 })
+      network.record(pair, comparison(works(pair)))
     }
   }
 
@@ -67,34 +70,27 @@ type Revisit = Int where 1 <= it <= 24
 // of its two seasons' percentages.
 data Archive { images: ImageCount, revisit_days: Revisit, reach: Reach, by_season: [Percent; 4] }
 
-fn Archive.results(self, edit rng: random.Rng) -> List<(Pair, Bool)> {
-  dates = List.filled_by(
-    @images,
-    image => day(0).plus_days(image * @revisit_days) else panic("a test's dates are in range"),
-  )
+fn Archive.dates(self) -> List<Date> {
+  List.filled_by(@images, image => days_after(day(0), image * @revisit_days))
+}
 
-  var results = List<(Pair, Bool)>()
+fn Archive.results(self, edit rng: random.Rng) -> List<(Pair, Comparison)> {
+  dates = @dates()
+  var results = List<(Pair, Comparison)>()
   for at, first in dates {
     for second in dates[at + 1..].first_items(@reach) {
       odds = @by_season[Int(Season.of(first))] * @by_season[Int(Season.of(second))]
-      results.push((Pair { first, second }, rng.below(10_000) < odds))
+      results.push((Pair { first, second }, comparison(rng.below(10_000) < odds)))
     }
   }
 
   results
 }
 
-fn learned_in_order(results: [(Pair, Bool)]) -> Outlook { Outlook.learn(network_with(results)) }
-
-fn network_with(results: [(Pair, Bool)]) -> Network {
-  var network = Network.new()
-  for (pair, has_worked) in results {
-    network.add_date(pair.first)
-    network.add_date(pair.second)
-    network.record(pair, Comparison { quality: if has_worked { 0.8 } else { 0.1 }, movement: 0 })
-  }
-
-  network
+// The dates are added in the order of the results too.
+fn learned_in_order(results: [(Pair, Comparison)]) -> Outlook {
+  dates = results.flat_map(((pair, _)) => [pair.first, pair.second])
+  Outlook.learn(network_with(dates, results))
 }
 
 // The best fit is the only one at which each effect equals the surprise in its feature's pairs,
@@ -103,8 +99,8 @@ test "the chances are the ones that fit the results best" (archive: Archive, see
   var rng = random.new(seed), surprises = Map<Feature, F64>()
   results = archive.results(edit rng)
   outlook = learned_in_order(results)
-  for (pair, has_worked) in results {
-    surprise = (if has_worked { 1.0 } else { 0.0 }) - outlook.chance(pair)
+  for (pair, compared) in results {
+    surprise = (if compared == comparison(true) { 1.0 } else { 0.0 }) - outlook.chance(pair)
     for feature in features_of(pair) { surprises.get_or_insert(feature, 0) += surprise }
   }
 
@@ -124,7 +120,7 @@ test "the order in which results were given changes no chance" (archive: Archive
 test "setting things aside changes no chance" (archive: Archive, seed: Int) {
   var rng = random.new(seed)
   results = archive.results(edit rng)
-  var network = network_with(results)
+  var network = network_with(archive.dates(), results)
   outlook = Outlook.learn(network)
   for (pair, _) in results {
     network.put_aside(if rng.below(9) == 0 { :date(pair.first) } else { :pair(pair) })
@@ -134,9 +130,7 @@ test "setting things aside changes no chance" (archive: Archive, seed: Int) {
 }
 
 test "each month is in its season" {
-  labels = List.filled_by(12, index => {
-    Season.of(Date.of(2026, index + 1, 1) else panic("that's a date")).label[..3]
-  })
+  labels = List.filled_by(12, index => { Season.of(date_of(2026, index + 1, 1)).label[..3] })
 
   expect labels.join(" ") == "Dec Dec Mar Mar Mar Jun Jun Jun Sep Sep Sep Dec"
 }

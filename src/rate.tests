@@ -1,4 +1,4 @@
-import ./samples { Image, day }
+import ./samples { Image, date_of, day, days_after }
 
 fn segment_of(points: [(Image, Millimeters)]) -> Segment {
   Segment { points: points.map(((image, movement)) => Point { date: day(image), movement }) }
@@ -54,8 +54,6 @@ type Level = Millimeters where -60_000 < it < 60_000
 type Place = main | other | nowhere
 type Offset = Int where -1 <= it <= 73
 
-fn days_in(offset: Offset) -> Date { day(0).plus_days(offset) else panic("that's a date") }
-
 test "the rate is the best slope through the period's dates, if one segment has them all" (
   images: [(Place, Level); 7],
   from: Offset?,
@@ -70,7 +68,11 @@ test "the rate is the best slope through the period's dates, if one segment has 
     )
   )
 
-  period = Period { from: from.map(days => days_in(days)), to: to.map(days => days_in(days)) }
+  period = Period {
+    from: from.map(days => days_after(day(0), days)),
+    to: to.map(days => days_after(day(0), days)),
+  }
+
   within = List
     .filled_by(7, image => image)
     .filter(image => images[image].0 != :nowhere and (from else 0) <= 12 * image <= (to else 72))
@@ -90,8 +92,8 @@ test "the rate is the best slope through the period's dates, if one segment has 
 }
 
 test "the steepest history that the calendar allows doesn't overflow" {
-  first = Date.of(0, 1, 1) else panic("that's a date")
-  last = Date.of(9999, 12, 31) else panic("that's a date")
+  first = date_of(0, 1, 1)
+  last = date_of(9999, 12, 31)
   step = Millimeters.units(each(9_998_999, -9_998_999))
   points =
     first.through(last).map(date => Point { date, movement: step * time.days_between(first, date) })

@@ -5,7 +5,7 @@ import ./network { MinQuality, Percent, Tolerance }
 import ./pair { Comparison, Item, Millimeters, Movement }
 import ./plan
 import ./rate { Period, Rate, Warning }
-import ./samples { Image, day, pair_of, reached }
+import ./samples { Image, day, days, network_with, pair_of, reached }
 
 type Outcome =
   | right
@@ -381,7 +381,7 @@ fn Team.judge_pairs(edit self, report: Report, budget: SmallBudget, outlook: Out
 // A period has a rate just when it has two dates of accepted pairs, and chains join all such dates.
 fn judge_rates(report: Report, accepted: [Pair]) {
   for (from, to) in [(day(0), day(6)), (day(0), day(3)), (day(2), day(4)), (day(3), day(6))] {
-    dates = samples.days(7).filter(date => {
+    dates = days(7).filter(date => {
       from <= date <= to and accepted.any(pair => pair.first == date or pair.second == date)
     })
 
@@ -405,6 +405,10 @@ fn judge_warnings(report: Report, review: Review) {
     expected = if unchecked > 0 { some(Warning { unchecked, accepted }) } else { none }
     expect dates.all(date => Warning.of(review, date) == expected)
   }
+}
+
+fn team_with_seven_dates() -> (Team, Network) {
+  (Team { dates: Set.of(days(7)) }, network_with(days(7)))
 }
 
 fn pick<T: Copy>(options: [T], choice: u8) -> T? {
@@ -454,8 +458,7 @@ test "a team that finishes every order runs out of work, with each date connecte
   outcomes: [Outcome; 21],
   budget: SmallBudget,
 ) {
-  var team = Team { dates: Set.of(samples.days(7)) }, network = Network.new()
-  for date in team.dates { network.add_date(date) }
+  var (team, network) = team_with_seven_dates()
   loop {
     team.run(edit network, budget)
     if team.waiting.is_empty() { break }
@@ -466,8 +469,7 @@ test "a team that finishes every order runs out of work, with each date connecte
 }
 
 test "a whole archive is judged again under each standard" (outcomes: [Outcome; 21]) {
-  var team = Team { dates: Set.of(samples.days(7)) }, network = Network.new()
-  for date in team.dates { network.add_date(date) }
+  var (team, network) = team_with_seven_dates()
   for at, pair in team.all_pairs() { team.finish(edit network, pair, outcomes[at]) }
   for standard in Standard.all {
     team.adopt(edit network, standard)
@@ -481,8 +483,7 @@ test "a full network is judged again as things are set aside, corrected and rest
   overrulings: [(Image, Image, u8, Outcome); 4],
   min_chance: Percent,
 ) {
-  var team = Team { dates: Set.of(samples.days(7)) }, network = Network.new()
-  for date in team.dates { network.add_date(date) }
+  var (team, network) = team_with_seven_dates()
   for at, pair in team.all_pairs() {
     if outcomes[at] is some(outcome) { team.finish(edit network, pair, outcome) }
   }
@@ -507,8 +508,7 @@ test "whatever the lowest chance, the report says what it holds back" (
   archive: List<(Image, Image, Outcome)>,
   budget: SmallBudget,
 ) {
-  var team = Team { dates: Set.of(samples.days(7)) }, network = Network.new()
-  for date in team.dates { network.add_date(date) }
+  var (team, network) = team_with_seven_dates()
   for (a, b, outcome) in archive {
     if a != b and team.is_untried(pair_of(a, b)) {
       team.finish(edit network, pair_of(a, b), outcome)
