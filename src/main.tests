@@ -3,6 +3,8 @@ import server/scenarios {
   CommandResult, check_all_or_nothing, check_concurrent, read_file, start_command, run_command,
   write_file,
 }
+import ./input
+import ./samples
 
 const spring = "2026-04-01\n2026-04-13\n2026-04-25\n2026-05-07\n"
 
@@ -14,9 +16,9 @@ fn with_network(scene: fn()) {
   })
 }
 
-fn write_results(rows: [Str], name: Str = "results") {
-  write_file(name, "first,second,quality,movement_mm\n{rows.join("\n")}\n")
-}
+fn results_file(rows: [Str]) -> Text { "first,second,quality,movement_mm\n{rows.join("\n")}\n" }
+
+fn write_results(rows: [Str], name: Str = "results") { write_file(name, results_file(rows)) }
 
 fn success(stdout: Str) -> CommandResult { CommandResult { stdout } }
 
@@ -265,12 +267,12 @@ test "each run orders new pairs, up to its budget" with scenarios {
 
 test "where every pair has worked, a new date gets the shortest pairs" with scenarios {
   with_network(() => {
-    write_old_network(spring, [
-      `2026-04-01 2026-04-13 {"finished":{"quality":0.800000,"movement":-3.600}}`,
-      `2026-04-01 2026-04-25 {"finished":{"quality":0.800000,"movement":-7.200}}`,
-      `2026-04-13 2026-04-25 {"finished":{"quality":0.800000,"movement":-3.600}}`,
-      `2026-04-13 2026-05-07 {"finished":{"quality":0.800000,"movement":-7.200}}`,
-      `2026-04-25 2026-05-07 {"finished":{"quality":0.800000,"movement":-3.600}}`,
+    write_network(spring, [
+      "2026-04-01,2026-04-13,0.8,-3.6",
+      "2026-04-01,2026-04-25,0.8,-7.2",
+      "2026-04-13,2026-04-25,0.8,-3.6",
+      "2026-04-13,2026-05-07,0.8,-7.2",
+      "2026-04-25,2026-05-07,0.8,-3.6",
     ])
     write_file("new", "2026-05-19\n")
     expect run_command("run net --budget 3 --dates new") == success("""
@@ -303,11 +305,11 @@ test "where every pair has worked, a new date gets the shortest pairs" with scen
 test "a short pair that will probably fail gives way to the shortest that's likely to work"
     with scenarios {
   with_network(() => {
-    write_old_network(spring, [
-      `2026-04-01 2026-04-13 {"finished":{"quality":0.100000}}`,
-      `2026-04-01 2026-05-07 {"finished":{"quality":0.800000,"movement":-10.800}}`,
-      `2026-04-13 2026-04-25 {"finished":{"quality":0.800000,"movement":-3.600}}`,
-      `2026-04-25 2026-05-07 {"finished":{"quality":0.100000}}`,
+    write_network(spring, [
+      "2026-04-01,2026-04-13,0.1,",
+      "2026-04-01,2026-05-07,0.8,-10.8",
+      "2026-04-13,2026-04-25,0.8,-3.6",
+      "2026-04-25,2026-05-07,0.1,",
     ])
     write_file("new", "2026-05-19\n")
     expect run_command("run net --budget 3 --dates new") == success("""
@@ -605,7 +607,7 @@ fn write_noted_results(notes: [Str; 3]) {
 
 test "bare ditto marks are refused, and quoted ones are read" with scenarios {
   with_network(() => {
-    write_old_network(spring, [])
+    write_network(spring)
     saved = read_file("net")
     write_noted_results(["clear", `"`, `"`])
     expect run_command("run net --budget 1 {each("--results", "--corrections")} noted") == refusal(
@@ -707,36 +709,35 @@ test "a correction replaces a result, and any result that a pair ever had may be
   })
 }
 
-// A file from before anything could be set aside or replaced. Each of `pairs` has its two dates and
-// its progress, parted by spaces.
-fn write_old_network(dates: Str, pairs: [Str]) {
-  entries = pairs.map(pair => {
-    [first, second, progress] = pair.words().list() else panic("a pair has three parts")
-    "[\{\"first\":\"{first}\",\"second\":\"{second}\"},{progress}]"
-  })
+// Saves a network with the usual thresholds. Its dates are parted by spaces or line breaks, each of
+// `finished` is a row of a results file, and each of `pending` is two dates.
+fn write_network(dates: Str, finished: [Str] = [], pending: [Str] = []) {
+  var network = samples.network_with(
+    input.parse_dates(dates.replace(" ", "\n")),
+    input.parse_results(results_file(finished)).map(row => (row.pair, row.comparison)),
+  )
 
-  fields: List<Text> = [
-    `"thresholds":{"min_quality":0.300000,"tolerance":5.000,"min_chance":0}`,
-    "\"dates\":{json.encode(dates.words().map(date => "{date}"))}",
-    "\"pairs\":[{entries.join(",")}]",
-  ]
+  for line in input.parse_items(pending.join("\n")) {
+    :pair(pair) = line.item else panic("only a pair can be pending")
+    network.order(pair)
+  }
 
-  write_file("net", "\{{fields.join(",")}}\n")
+  write_file("net", json.encode(network) + "\n")
 }
 
 // The pair from 04-25 to 05-19 is wrong, and makes two good ones suspect with it.
-fn write_network_with_a_wrong_pair(other_pairs: [Str] = []) {
-  pairs: List<Str> = [
-    `2026-04-01 2026-04-13 {"finished":{"quality":0.820000,"movement":-2.100}}`,
-    `2026-04-13 2026-04-25 {"finished":{"quality":0.770000,"movement":-1.800}}`,
-    `2026-04-01 2026-04-25 {"finished":{"quality":0.640000,"movement":-4.200}}`,
-    `2026-04-25 2026-05-07 {"finished":{"quality":0.710000,"movement":-2.000}}`,
-    `2026-05-07 2026-05-19 {"finished":{"quality":0.740000,"movement":-2.300}}`,
-    `2026-04-25 2026-05-19 {"finished":{"quality":0.580000,"movement":23.600}}`,
-    `2026-04-13 2026-05-07 {"finished":{"quality":0.100000}}`,
+fn write_network_with_a_wrong_pair(pending: [Str] = []) {
+  finished: List<Str> = [
+    "2026-04-01,2026-04-13,0.82,-2.1",
+    "2026-04-13,2026-04-25,0.77,-1.8",
+    "2026-04-01,2026-04-25,0.64,-4.2",
+    "2026-04-25,2026-05-07,0.71,-2",
+    "2026-05-07,2026-05-19,0.74,-2.3",
+    "2026-04-25,2026-05-19,0.58,23.6",
+    "2026-04-13,2026-05-07,0.1,",
   ]
 
-  write_old_network("{spring}2026-05-19", pairs + other_pairs)
+  write_network("{spring}2026-05-19", finished, pending)
 }
 
 test "a correction counts for every purpose, and each replaced result is listed" with scenarios {
@@ -805,13 +806,13 @@ test "a correction counts for every purpose, and each replaced result is listed"
 test "a growing results file may hold the row that the same run corrects to" with scenarios {
   with_network(() => {
     recorded: List<Str> = [
-      `2026-04-01 2026-04-13 {"finished":{"quality":0.800000,"movement":-3.600}}`,
-      `2026-04-01 2026-04-25 {"finished":{"quality":0.800000,"movement":-7.200}}`,
-      `2026-04-13 2026-04-25 {"finished":{"quality":0.580000,"movement":24.400}}`,
+      "2026-04-01,2026-04-13,0.8,-3.6",
+      "2026-04-01,2026-04-25,0.8,-7.2",
+      "2026-04-13,2026-04-25,0.58,24.4",
     ]
 
     // The old row is either on record, or first recorded in this run.
-    write_old_network("2026-04-01 2026-04-13 2026-04-25", recorded[..each(3, 0)])
+    write_network("2026-04-01 2026-04-13 2026-04-25", recorded[..each(3, 0)])
     rows: List<Str> = [
       "2026-04-01,2026-04-13,0.8,-3.6",
       "2026-04-01,2026-04-25,0.8,-7.2",
@@ -916,14 +917,17 @@ test "setting a wrong pair aside clears the good ones" with scenarios {
 
 test "snowy dates are set aside, still take results, and come back as they were" with scenarios {
   with_network(() => {
-    write_old_network("2025-11-14 2025-11-26 2026-01-13 2026-03-14 2026-03-26", [
-      `2025-11-14 2025-11-26 {"finished":{"quality":0.800000,"movement":-1.000}}`,
-      `2025-11-26 2026-01-13 {"finished":{"quality":0.350000,"movement":9.000}}`,
-      `2026-01-13 2026-03-14 {"finished":{"quality":0.310000,"movement":-2.000}}`,
-      `2026-03-14 2026-03-26 {"finished":{"quality":0.780000,"movement":-1.200}}`,
-      `2025-11-14 2026-01-13 {"finished":{"quality":0.120000}}`,
-      `2026-01-13 2026-03-26 "pending"`,
-    ])
+    write_network(
+      "2025-11-14 2025-11-26 2026-01-13 2026-03-14 2026-03-26",
+      [
+        "2025-11-14,2025-11-26,0.8,-1",
+        "2025-11-26,2026-01-13,0.35,9",
+        "2026-01-13,2026-03-14,0.31,-2",
+        "2026-03-14,2026-03-26,0.78,-1.2",
+        "2025-11-14,2026-01-13,0.12,",
+      ],
+      pending: ["2026-01-13 2026-03-26"],
+    )
     write_file("new", "2026-01-25\n")
     write_file("aside", "2026-01-25\n2025-11-26,2026-03-14\n\n2026-01-13\n")
     expect run_command("run net --budget 1 --dates new --set-aside aside") == success("""
@@ -1006,9 +1010,9 @@ test "snowy dates are set aside, still take results, and come back as they were"
 test "a pending pair that's set aside frees its gap, and nothing out of use is held back"
     with scenarios {
   with_network(() => {
-    write_old_network("2026-04-01 2026-04-13 2026-04-25 2026-07-30 2026-08-11", [
-      `2026-04-01 2026-04-13 "pending"`,
-      `2026-04-13 2026-04-25 "pending"`,
+    write_network("2026-04-01 2026-04-13 2026-04-25 2026-07-30 2026-08-11", pending: [
+      "2026-04-01 2026-04-13",
+      "2026-04-13 2026-04-25",
     ])
     write_file("aside", "2026-04-01 2026-04-13\n2026-08-11\n2026-04-13 2026-07-30\n")
     expect run_command("run net --budget 5 --set-aside aside --min-chance 70") == success("""
@@ -1040,7 +1044,7 @@ test "a pending pair that's set aside frees its gap, and nothing out of use is h
 
 test "a pair that's out of use takes a correction, and the JSON lists both" with scenarios {
   with_network(() => {
-    write_network_with_a_wrong_pair([`2026-04-13 2026-05-19 "pending"`])
+    write_network_with_a_wrong_pair(pending: ["2026-04-13 2026-05-19"])
     saved = read_file("net")
     write_file("aside", "2026-05-07\n")
     write_results(["2026-04-01,2026-04-13,0.9,-2.0", "2026-04-13,2026-05-19,0.6,-6.0"], "fixed")
@@ -1126,14 +1130,14 @@ test "nothing is both set aside and restored in one run" with scenarios {
 }
 
 // The last pair has `last_movement`, which makes its triangle add up unless it's changed.
-fn write_sinking_network(last_movement: Str = "-6.900") {
-  write_old_network("{spring}2026-05-31", [
-    `2026-04-01 2026-04-13 {"finished":{"quality":0.820000,"movement":-2.100}}`,
-    `2026-04-13 2026-04-25 {"finished":{"quality":0.770000,"movement":-1.800}}`,
-    `2026-04-01 2026-04-25 {"finished":{"quality":0.640000,"movement":-4.200}}`,
-    `2026-04-25 2026-05-07 {"finished":{"quality":0.710000,"movement":-3.000}}`,
-    `2026-05-07 2026-05-31 {"finished":{"quality":0.740000,"movement":-3.300}}`,
-    `2026-04-25 2026-05-31 {"finished":{"quality":0.580000,"movement":` + last_movement + "}}",
+fn write_sinking_network(last_movement: Str = "-6.9") {
+  write_network("{spring}2026-05-31", [
+    "2026-04-01,2026-04-13,0.82,-2.1",
+    "2026-04-13,2026-04-25,0.77,-1.8",
+    "2026-04-01,2026-04-25,0.64,-4.2",
+    "2026-04-25,2026-05-07,0.71,-3",
+    "2026-05-07,2026-05-31,0.74,-3.3",
+    "2026-04-25,2026-05-31,0.58,{last_movement}",
   ])
 }
 
@@ -1145,13 +1149,13 @@ fn warned(stdout: Str, counts: Str) -> CommandResult {
 
 test "a rate that rests on unchecked pairs comes with a warning" with scenarios {
   with_network(() => {
-    write_old_network(spring, [
-      `2026-04-01 2026-04-13 {"finished":{"quality":0.800000,"movement":-2.000}}`,
-      `2026-04-01 2026-04-25 {"finished":{"quality":0.000000}}`,
-      `2026-04-01 2026-05-07 {"finished":{"quality":0.800000,"movement":-6.000}}`,
-      `2026-04-13 2026-04-25 {"finished":{"quality":0.800000,"movement":26.000}}`,
-      `2026-04-13 2026-05-07 {"finished":{"quality":0.000000}}`,
-      `2026-04-25 2026-05-07 {"finished":{"quality":0.800000,"movement":-2.000}}`,
+    write_network(spring, [
+      "2026-04-01,2026-04-13,0.8,-2",
+      "2026-04-01,2026-04-25,0,",
+      "2026-04-01,2026-05-07,0.8,-6",
+      "2026-04-13,2026-04-25,0.8,26",
+      "2026-04-13,2026-05-07,0,",
+      "2026-04-25,2026-05-07,0.8,-2",
     ])
     expect run_command("rate net")
       == warned("66.962 mm a year, from 2026-04-01 to 2026-05-07 (4 dates)\n", "4 of 4")
@@ -1160,12 +1164,12 @@ test "a rate that rests on unchecked pairs comes with a warning" with scenarios 
 
 test "the warning counts the whole history that's fitted, and no other" with scenarios {
   with_network(() => {
-    write_old_network("{spring}2026-05-19 2026-05-31", [
-      `2026-04-01 2026-04-13 {"finished":{"quality":0.800000,"movement":-3.600}}`,
-      `2026-04-25 2026-05-07 {"finished":{"quality":0.800000,"movement":-3.600}}`,
-      `2026-05-07 2026-05-19 {"finished":{"quality":0.800000,"movement":-3.600}}`,
-      `2026-05-07 2026-05-31 {"finished":{"quality":0.800000,"movement":-7.200}}`,
-      `2026-05-19 2026-05-31 {"finished":{"quality":0.800000,"movement":-3.600}}`,
+    write_network("{spring}2026-05-19 2026-05-31", [
+      "2026-04-01,2026-04-13,0.8,-3.6",
+      "2026-04-25,2026-05-07,0.8,-3.6",
+      "2026-05-07,2026-05-19,0.8,-3.6",
+      "2026-05-07,2026-05-31,0.8,-7.2",
+      "2026-05-19,2026-05-31,0.8,-3.6",
     ])
     rate = `{"first":"2026-05-07","last":"2026-05-31","dates":3,"mm_per_year":-109.575}` + "\n"
     expect run_command("rate net --from 2026-05-07 --json") == warned(rate, "1 of 4")
@@ -1192,7 +1196,7 @@ test "the rate is of the whole history or of a period, and changes no file" with
 
 test "the rate leaves out suspects and what's set aside, and follows a correction" with scenarios {
   with_network(() => {
-    write_sinking_network("23.600")
+    write_sinking_network("23.6")
     expect run_command("rate net --from 2026-04-13")
       == success("-57.679 mm a year, from 2026-04-13 to 2026-04-25 (2 dates)\n")
 
@@ -1206,15 +1210,11 @@ test "the rate leaves out suspects and what's set aside, and follows a correctio
 
 test "a rate's tie goes to the even digit, and zero has no sign" with scenarios {
   with_network(() => {
-    write_old_network("2024-02-23 2024-03-06", [
-      `2024-02-23 2024-03-06 {"finished":{"quality":0.800000,"movement":0.024}}`,
-    ])
+    write_network("2024-02-23 2024-03-06", ["2024-02-23,2024-03-06,0.8,0.024"])
     expect run_command("rate net")
       == warned("0.730 mm a year, from 2024-02-23 to 2024-03-06 (2 dates)\n", "1 of 1")
 
-    write_old_network("2023-06-01 2026-06-03", [
-      `2023-06-01 2026-06-03 {"finished":{"quality":0.500000,"movement":-0.001}}`,
-    ])
+    write_network("2023-06-01 2026-06-03", ["2023-06-01,2026-06-03,0.5,-0.001"])
     expect run_command("rate net")
       == warned("0.000 mm a year, from 2023-06-01 to 2026-06-03 (2 dates)\n", "1 of 1")
     expect run_command("rate net --json") == warned(
@@ -1284,44 +1284,115 @@ test "a rate that can't be printed is a failure, as for show" with scenarios {
   })
 }
 
-table Concurrent | arguments: Str {
-  order          | "run net --budget 2 --dates spring"
-  record         | "run net --budget 1 --dates spring --results results"
-  show           | "show net"
-  rate           | "rate net"
+// Each kind of command that can meet another on one network.
+table Job       | arguments: Str {
+  order         | "run net --budget 2 --dates summer"
+  record        | "run net --budget 1 --dates summer --results results"
+  set_aside     | "run net --budget 1 --set-aside aside"
+  restore       | "run net --budget 1 --restore aside"
+  correct       | "run net --budget 0 --corrections fixed"
+  correct_again | "run net --budget 0 --corrections refixed"
+  show          | "show net"
+  rate          | "rate net"
+}
+
+// These are for `write_network_with_a_wrong_pair`. The result is for one of the pairs that `order`
+// would choose, and the rest overrule the wrong pair.
+fn write_job_files() {
+  write_file("summer", "2026-06-01\n2026-06-13\n2026-06-25\n2026-07-07\n")
+  write_results(["2026-06-01,2026-06-13,0.1,"])
+  write_file("aside", "2026-04-25 2026-05-19\n")
+  write_results(["2026-04-25,2026-05-19,0.61,-4.1"], "fixed")
+  write_results(["2026-04-25,2026-05-19,0.66,-4.3"], "refixed")
 }
 
 test "two commands at once act as if one ran after the other" with scenarios {
   with_network(() => {
-    write_results(["2026-04-01,2026-04-13,0.1,"])
-    check_concurrent(each(Concurrent.all).arguments, each(Concurrent.all).arguments)
+    write_network_with_a_wrong_pair()
+    write_job_files()
+    check_concurrent(each(Job.all).arguments, each(Job.all).arguments)
   })
 }
 
-table Overruling | arguments: Str {
-  set_aside      | "run net --budget 1 --set-aside aside"
-  restore        | "run net --budget 1 --restore aside"
-  correct        | "run net --budget 0 --corrections fixed"
-  correct_again  | "run net --budget 0 --corrections results"
-}
-
-fn write_overrulings() {
-  write_network_with_a_wrong_pair()
-  write_file("aside", "2026-04-25 2026-05-19\n")
-  write_results(["2026-04-25,2026-05-19,0.61,-4.1"], "fixed")
-  write_results(["2026-04-25,2026-05-19,0.66,-4.3"])
-}
-
-test "two runs that overrule at once act as if one ran after the other" with scenarios {
+test "two of those commands compete for one pair" with scenarios {
   with_network(() => {
-    write_overrulings()
-    check_concurrent(each(Overruling.all).arguments, each(Overruling.all).arguments)
+    write_network_with_a_wrong_pair()
+    write_job_files()
+    expect run_command(Job.order.arguments).stdout.contains("2026-06-01 2026-06-13  12 days")
   })
 }
 
 test "whatever fails, a run that overrules is saved whole or not at all" with scenarios {
   with_network(() => {
-    write_overrulings()
+    write_network_with_a_wrong_pair()
+    write_job_files()
+    check_all_or_nothing("run net --budget 9 --set-aside aside --corrections fixed", reads: [
+      "show net",
+    ])
+  })
+}
+
+// This is `write_network_with_a_wrong_pair` with one pair pending, as it was saved before anything
+// could be set aside or replaced.
+const old_file = [
+  `{"thresholds":{"min_quality":0.300000,"tolerance":5.000,"min_chance":0},`,
+  `"dates":["2026-04-01","2026-04-13","2026-04-25","2026-05-07","2026-05-19"],"pairs":[`,
+  `[{"first":"2026-04-01","second":"2026-04-13"},`,
+  `{"finished":{"quality":0.820000,"movement":-2.100}}],`,
+  `[{"first":"2026-04-13","second":"2026-04-25"},`,
+  `{"finished":{"quality":0.770000,"movement":-1.800}}],`,
+  `[{"first":"2026-04-01","second":"2026-04-25"},`,
+  `{"finished":{"quality":0.640000,"movement":-4.200}}],`,
+  `[{"first":"2026-04-25","second":"2026-05-07"},`,
+  `{"finished":{"quality":0.710000,"movement":-2.000}}],`,
+  `[{"first":"2026-05-07","second":"2026-05-19"},`,
+  `{"finished":{"quality":0.740000,"movement":-2.300}}],`,
+  `[{"first":"2026-04-25","second":"2026-05-19"},`,
+  `{"finished":{"quality":0.580000,"movement":23.600}}],`,
+  `[{"first":"2026-04-13","second":"2026-05-07"},`,
+  `{"finished":{"quality":0.100000}}],`,
+  `[{"first":"2026-04-13","second":"2026-05-19"},"pending"]]}`,
+  "\n",
+].join("")
+
+test "a command answers for an old file as for a new one, and only a run brings it up to date"
+    with scenarios {
+  with_network(() => {
+    write_job_files()
+    job = each(Job.all)
+    command = "{job.arguments}{each("", " --json")}"
+    write_network_with_a_wrong_pair(pending: ["2026-04-13 2026-05-19"])
+    answer = run_command(command)
+    saved = read_file("net")
+    expect answer.exit_code == 0
+
+    write_file("net", old_file)
+    expect run_command(command) == answer
+    expect read_file("net") == if job is :show | :rate { old_file } else { saved }
+  })
+}
+
+test "a run that's refused leaves an old file as it is" with scenarios {
+  with_network(() => {
+    write_file("net", old_file)
+    write_results([each("2026-04-13,2026-05-19,0.6,-6", "2026-04-01,2026-04-13,0.9,\"")], "fixed")
+    expect run_command("run net --budget 3 --corrections fixed").exit_code == 2
+    expect read_file("net") == old_file
+  })
+}
+
+test "two commands at once on an old file act as if one ran after the other" with scenarios {
+  with_network(() => {
+    write_file("net", old_file)
+    write_job_files()
+    check_concurrent(each(Job.all).arguments, each(Job.all).arguments)
+  })
+}
+
+test "whatever fails, an old file is brought up to date whole or not at all" with scenarios {
+  with_network(() => {
+    write_file("net", old_file)
+    write_job_files()
     check_all_or_nothing("run net --budget 9 --set-aside aside --corrections fixed", reads: [
       "show net",
     ])
