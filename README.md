@@ -144,8 +144,8 @@ pairnet rate site.json
 -62.315 mm a year, from 2026-04-01 to 2026-05-19 (5 dates)
 ```
 
-From here on, run it whenever you have new dates or results. `pairnet show site.json` prints the
-report again, with every pending pair, and orders nothing. `run`, `show` and `rate` all take
+From here on, use `run` whenever you have new dates or results. `pairnet show site.json` prints
+the report again, with every pending pair, and orders nothing. `run`, `show` and `rate` all take
 `--json`.
 
 ## Thresholds
@@ -326,9 +326,9 @@ It's proved that:
 The movements, the choice of which pair to blame, how far a suspect is off and the report's counts
 are only tested.
 
-### The orders Here, dates are *separated* if no chain of accepted or pending pairs in use joins
-them, counting the pairs that were just ordered. A pair is *untried* if it's in use, and is neither
-finished nor pending.
+### The orders
+Here, dates are *separated* if no chain of accepted or pending pairs in use joins them, counting the
+pairs that were just ordered. A pair is *untried* if it's in use, and neither finished nor pending.
 
 It's proved that:
 - A run orders only untried pairs that `--min-chance` allows, none twice, and no more than
@@ -368,7 +368,8 @@ It's proved that:
 - The JSON holds the whole report, or the whole rate.
 
 These are only tested:
-- Good input is taken, with no row skipped, and bad input changes nothing.
+- Good input is read correctly and taken, and bad input changes nothing. A run that succeeds has
+  skipped no row of its results or corrections.
 - The error messages and the exit codes are as described.
 - `show` and `rate` act on the file and the options that you typed, and `--json` is what chooses
   JSON.
