@@ -38,6 +38,7 @@ pub fn advance(edit network: Network, options: RunOptions, given: Given) -> Prin
   record_results(edit network, given.results, given.corrections.lines)
   record_corrections(edit network, given.corrections)
   record_set_aside(edit network, given.set_aside, given.restore)
+  prove has_results(network, old network, given.results.lines, given.corrections.lines)
   prove every pair, _ in (old network).pairs { network.pairs.has(pair) }
   prove every pair, progress in network.pairs {
     if progress is :pending { (old network).pairs.has(pair) }
